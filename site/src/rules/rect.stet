@@ -1,0 +1,65 @@
+// Rectangles of whole pixels. No rule uses a fraction, so no sliver is lost to rounding.
+
+pub data Pixel { x: Int, y: Int }
+
+// A rectangle has its left column and its top row, and stops just before `right` and `bottom`.
+pub data Rect { left: Int, top: Int, right: Int, bottom: Int }
+
+pub fn Rect.new(x: Int, y: Int, width: Int, height: Int) -> Rect {
+  Rect { left: x, top: y, right: x + width, bottom: y + height }
+}
+
+pub fn Rect.width(self) -> Int { @right - @left }
+pub fn Rect.height(self) -> Int { @bottom - @top }
+pub fn Rect.is_empty(self) -> Bool { @right <= @left or @bottom <= @top }
+
+pub fn Rect.area(self) -> Int {
+  if @is_empty() { 0 } else { @width() * @height() }
+}
+
+pub fn Rect.corner(self) -> Pixel { Pixel { x: @left, y: @top } }
+
+pub fn Rect.has(self, pixel: Pixel) -> Bool {
+  @left <= pixel.x < @right and @top <= pixel.y < @bottom
+}
+
+pub fn Rect.encloses(self, inner: Rect) -> Bool {
+  claim every pixel: Pixel {
+    if result and inner.has(pixel) { @has(pixel) }
+  }
+
+  @left <= inner.left and @top <= inner.top and inner.right <= @right and inner.bottom <= @bottom
+}
+
+// The part that two rectangles share, which may be empty.
+pub fn Rect.overlap(self, other: Rect) -> Rect {
+  claim every pixel: Pixel { result.has(pixel) == (@has(pixel) and other.has(pixel)) }
+
+  Rect {
+    left: max(@left, other.left),
+    top: max(@top, other.top),
+    right: min(@right, other.right),
+    bottom: min(@bottom, other.bottom),
+  }
+}
+
+// The smallest rectangle that encloses both.
+pub fn Rect.joined(self, other: Rect) -> Rect {
+  claim result.encloses(self) and result.encloses(other)
+
+  Rect {
+    left: min(@left, other.left),
+    top: min(@top, other.top),
+    right: max(@right, other.right),
+    bottom: max(@bottom, other.bottom),
+  }
+}
+
+pub fn Rect.padded(self, margin: Int) -> Rect {
+  Rect {
+    left: @left - margin,
+    top: @top - margin,
+    right: @right + margin,
+    bottom: @bottom + margin,
+  }
+}

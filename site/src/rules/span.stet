@@ -1,0 +1,51 @@
+// Frames, and ranges of them. Frames count from 0, as they do in video tools.
+
+pub const frames_a_second = 30
+
+// A range of frames, which includes both of its ends.
+pub data Span { first: Size, last: Size } where first <= last
+
+pub fn Span.has(self, frame: Int) -> Bool { @first <= frame <= @last }
+pub fn Span.length(self) -> Int { @last - @first + 1 }
+
+pub fn Span.label(self) -> Text {
+  if @first == @last { "frame {@first}" } else { "frames {@first}–{@last}" }
+}
+
+// The unbroken runs of frames whose flag is set.
+pub fn runs(flags: [Bool]) -> List<Span> {
+  claim every frame in 0..flags.size {
+    flags[frame] == (any run in result { run.has(frame) })
+  }
+
+  claim every run in result { run.last < flags.size }
+  claim are_apart(result)
+
+  var found = List<Span>()
+  var start: Size = 0
+  for frame, is_set in flags {
+    invariant start <= frame and are_apart(found)
+    invariant every run in found { run.last < start }
+    invariant every run in found { run.last + 1 == flags.size or not flags[run.last + 1] }
+    invariant every done in 0..start {
+      flags[done] == (any run in found { run.has(done) })
+    }
+
+    invariant every waiting in start..frame { flags[waiting] }
+    invariant start == frame or (frame < flags.size and flags[frame])
+
+    if not is_set {
+      start = frame + 1
+    } else if frame + 1 == flags.size or not flags[frame + 1] {
+      found.push(Span { first: start, last: frame })
+      start = frame + 1
+    }
+  }
+
+  found
+}
+
+// The spans are in order, with at least one frame between each and the next.
+pub spec fn are_apart(spans: [Span]) -> Bool {
+  every i in 1..spans.size { spans[i - 1].last + 1 < spans[i].first }
+}
