@@ -1,0 +1,118 @@
+// A mock screen recording: windows that move and scroll, with rows of text that may be private.
+import json { Json }
+import ./rect { Pixel, Rect }
+import ./span { Span }
+import ./track { Track }
+
+pub const screen = Rect(0, 0, 960, 540)
+
+// The stage draws from these same measures, so what's checked is what's shown.
+pub const title_height = 32
+pub const letter_width = 9
+pub const text_inset = 6
+const row_height = 36
+const value_height = 24
+const value_indent = 112
+const top_margin = 12
+
+pub type Look = form | chat | terminal | notice
+
+// A row with no value is a heading.
+pub data Row { label: Text, value: Text = "", is_private: Bool = false }
+
+// Where a window's top left corner is, and how far down its rows are scrolled.
+pub data Pose { x: Int, y: Int, scroll: Int = 0 }
+
+pub data MockWindow {
+  key id: Int,
+  title: Text,
+  look: Look,
+  width: Int,
+  height: Int,
+  rows: List<Row>,
+  span: Span,
+  path: Track<Pose>,
+}
+
+// The windows are listed from back to front.
+pub data Recording { title: Text, frames: Size, windows: List<MockWindow> } where frames > 0
+pub Recording is Json
+
+// A row of a window, by their positions in their lists.
+pub data Field { window: Size, row: Size }
+
+pub fn Recording.whole(self) -> Span { Span { first: 0, last: @frames - 1 } }
+
+pub spec fn Recording.is_private(self, field: Field) -> Bool {
+  field.window < @windows.size
+    and field.row < @windows[field.window].rows.size
+    and @windows[field.window].rows[field.row].is_private
+}
+
+pub fn Recording.private_fields(self) -> List<Field> {
+  claim every field: Field { result.has(field) == @is_private(field) }
+
+  var fields = List<Field>()
+  for window in 0..@windows.size {
+    for row in 0..@windows[window].rows.size {
+      if @windows[window].rows[row].is_private { fields.push(Field { window, row }) }
+    }
+  }
+
+  fields
+}
+
+pub fn Recording.label(self, field: Field) -> Text { @windows[field.window].rows[field.row].label }
+
+// Unlike masks, windows speed up and slow down, as they do under a real hand. That's why a mask
+// that's right at both ends of a scroll can still leak in the middle.
+pub fn MockWindow.pose_at(self, frame: Int) -> Pose {
+  (before, after) = @path.around(frame)
+  (from, to) = (@path.keys[before], @path.keys[after])
+  if before == after { return from.value }
+
+  (step, steps) = (frame - from.frame, to.frame - from.frame)
+  Pose {
+    x: ease(from.value.x, to.value.x, step, steps),
+    y: ease(from.value.y, to.value.y, step, steps),
+    scroll: ease(from.value.scroll, to.value.scroll, step, steps),
+  }
+}
+
+// This is the curve 3t² − 2t³, in whole numbers.
+fn ease(from: Int, to: Int, step: Int, steps: Int) -> Int {
+  from + (to - from) * step * step * (3 * steps - 2 * step) / (steps * steps * steps)
+}
+
+pub fn MockWindow.outline(self, pose: Pose) -> Rect { Rect(pose.x, pose.y, @width, @height) }
+
+// The part under the title bar, where the rows show.
+pub fn MockWindow.viewport(self, pose: Pose) -> Rect {
+  Rect { ..@outline(pose), top: pose.y + title_height }
+}
+
+// The box round a row's value, wherever that has been scrolled to.
+pub fn MockWindow.value_box(self, row: Size, pose: Pose) -> Rect {
+  top = pose.y + title_height + top_margin + row * row_height - pose.scroll
+  width = @rows[row].value.char_count() * letter_width + 2 * text_inset
+  Rect(pose.x + value_indent, top, width, value_height)
+}
+
+pub fn MockWindow.max_scroll(self) -> Int {
+  max(0, title_height + top_margin + @rows.size * row_height - @height)
+}
+
+pub spec fn MockWindow.occupies(self, frame: Int, pixel: Pixel) -> Bool {
+  @span.has(frame) and @outline(@pose_at(frame)).has(pixel)
+}
+
+// Whether a pixel of the bare recording, with no masks, shows a part of this field.
+pub spec fn Recording.shows(self, field: Field, frame: Int, pixel: Pixel) -> Bool {
+  window = @windows[field.window]
+  pose = window.pose_at(frame)
+  screen.has(pixel)
+    and window.span.has(frame)
+    and window.viewport(pose).has(pixel)
+    and window.value_box(field.row, pose).has(pixel)
+    and not (any front in @windows[field.window + 1..] { front.occupies(frame, pixel) })
+}
