@@ -1,5 +1,5 @@
 // Finds every pixel of every private field that shows, on every frame.
-import ./mask { Mask, is_covered }
+import ./mask { Mask, is_covered, mask_boxes }
 import ./recording { Field, MockWindow, Recording, screen }
 import ./rect { Pixel, Rect }
 import ./region
@@ -76,17 +76,6 @@ pub fn exposed(recording: Recording, masks: [Mask], field: Field, frame: Int) ->
 
   in_front = recording.windows[field.window + 1..]
   region.without(in_view, mask_boxes(masks, frame) + outlines(in_front, frame))
-}
-
-fn mask_boxes(masks: [Mask], frame: Int) -> List<Rect> {
-  claim every pixel: Pixel { region.has(result, pixel) == is_covered(masks, frame, pixel) }
-
-  var boxes = List<Rect>()
-  for mask in masks {
-    if mask.span.has(frame) { boxes.push(mask.box_at(frame)) }
-  }
-
-  boxes
 }
 
 fn outlines(windows: [MockWindow], frame: Int) -> List<Rect> {

@@ -1,15 +1,22 @@
 // A mask is an opaque box that's drawn over the recording for a range of frames.
 import json { Json }
-import ./rect { Pixel, Rect }
+import ./rect { KeyRect, Pixel, Rect }
 import ./span { Span }
 import ./track { Keyframe, Track }
+import ./region
 
-pub data Mask { key id: Int, name: Text, span: Span, path: Track<Rect> }
+pub data Mask { key id: Int, name: Text, span: Span, path: Track<KeyRect> }
 pub Mask is Json
 
-pub fn Mask.box_at(self, frame: Int) -> Rect {
-  (from, to) = @path.around(frame)
-  glide(@path.keys[from], @path.keys[to], frame)
+pub fn Mask.box_at(self, frame: Int) -> Rect { box_on(@path, frame) }
+
+pub fn box_on(path: Track<KeyRect>, frame: Int) -> Rect {
+  claim never panics
+  claim terminates
+
+  (from, to) = path.around(frame)
+  if from == to { return path.keys[from].value }
+  glide(path.keys[from], path.keys[to], frame)
 }
 
 pub spec fn Mask.covers(self, frame: Int, pixel: Pixel) -> Bool {
@@ -20,14 +27,25 @@ pub spec fn is_covered(masks: [Mask], frame: Int, pixel: Pixel) -> Bool {
   any mask in masks { mask.covers(frame, pixel) }
 }
 
+pub fn mask_boxes(masks: [Mask], frame: Int) -> List<Rect> {
+  claim every pixel: Pixel { region.has(result, pixel) == is_covered(masks, frame, pixel) }
+
+  var boxes = List<Rect>()
+  for mask in masks {
+    if mask.span.has(frame) { boxes.push(mask.box_at(frame)) }
+  }
+
+  boxes
+}
+
 // A mask moves between two keyframes at a steady speed. An edge that falls between two pixels is
 // rounded outward, since it's better to hide too much than too little.
-pub fn glide(from: Keyframe<Rect>, to: Keyframe<Rect>, frame: Int) -> Rect {
-  (start, end) = (from.value, to.value)
-  step: Int = frame - from.frame
-  steps: Int = to.frame - from.frame
-  if steps <= 0 { return start }
+fn glide(from: Keyframe<KeyRect>, to: Keyframe<KeyRect>, frame: Int) -> Rect {
+  require from.frame < frame < to.frame
+  claim never panics
 
+  (start, end) = (from.value, to.value)
+  (step, steps) = (frame - from.frame, to.frame - from.frame)
   Rect {
     left: start.left + ((end.left - start.left) * step).floor_div(steps),
     top: start.top + ((end.top - start.top) * step).floor_div(steps),

@@ -1,5 +1,5 @@
 fn sliding_mask() -> Mask {
-  var path = Track(10, Rect(0, 100, 20, 20))
+  var path: Track<KeyRect> = Track(10, Rect(0, 100, 20, 20))
   path.set(13, Rect(10, 90, 20, 20))
   Mask { id: 1, name: "Mask", span: Span { first: 0, last: 20 }, path }
 }

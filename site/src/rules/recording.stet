@@ -1,7 +1,7 @@
 // A mock screen recording: windows that move and scroll, with rows of text that may be private.
 import json { Json }
-import ./rect { Pixel, Rect }
-import ./span { Span }
+import ./rect { Offset, Pixel, Rect }
+import ./span { Frame, Span, max_frames }
 import ./track { Track }
 
 pub const screen = Rect(0, 0, 960, 540)
@@ -21,21 +21,23 @@ pub type Look = form | chat | terminal | notice
 pub data Row { label: Text, value: Text = "", is_private: Bool = false }
 
 // Where a window's top left corner is, and how far down its rows are scrolled.
-pub data Pose { x: Int, y: Int, scroll: Int = 0 }
+pub data Pose { x: Offset, y: Offset, scroll: Offset = 0 }
 
 pub data MockWindow {
   key id: Int,
   title: Text,
   look: Look,
-  width: Int,
-  height: Int,
+  width: Offset,
+  height: Offset,
   rows: List<Row>,
   span: Span,
   path: Track<Pose>,
 }
 
 // The windows are listed from back to front.
-pub data Recording { title: Text, frames: Size, windows: List<MockWindow> } where frames > 0
+pub data Recording { title: Text, frames: Size, windows: List<MockWindow> }
+  where 0 < frames <= max_frames
+
 pub Recording is Json
 
 // A row of a window, by their positions in their lists.
@@ -67,6 +69,9 @@ pub fn Recording.label(self, field: Field) -> Text { @windows[field.window].rows
 // Unlike masks, windows speed up and slow down, as they do under a real hand. That's why a mask
 // that's right at both ends of a scroll can still leak in the middle.
 pub fn MockWindow.pose_at(self, frame: Int) -> Pose {
+  claim never panics
+  claim terminates
+
   (before, after) = @path.around(frame)
   (from, to) = (@path.keys[before], @path.keys[after])
   if before == after { return from.value }
@@ -80,8 +85,15 @@ pub fn MockWindow.pose_at(self, frame: Int) -> Pose {
 }
 
 // This is the curve 3t² − 2t³, in whole numbers.
-fn ease(from: Int, to: Int, step: Int, steps: Int) -> Int {
-  from + (to - from) * step * step * (3 * steps - 2 * step) / (steps * steps * steps)
+fn ease(from: Offset, to: Offset, step: Frame, steps: Frame) -> Offset {
+  require step < steps
+  claim never panics
+
+  done = step * step * (3 * steps - 2 * step)
+  whole = steps * steps * steps
+  prove whole - done == (steps - step) * (steps - step) * (steps + 2 * step)
+  prove 0 <= done <= whole
+  from + (to - from) * done / whole
 }
 
 pub fn MockWindow.outline(self, pose: Pose) -> Rect { Rect(pose.x, pose.y, @width, @height) }
@@ -108,7 +120,8 @@ pub spec fn MockWindow.occupies(self, frame: Int, pixel: Pixel) -> Bool {
 
 // Whether a pixel of the bare recording, with no masks, shows a part of this field.
 pub spec fn Recording.shows(self, field: Field, frame: Int, pixel: Pixel) -> Bool {
-  window = @windows[field.window]
+  window = @windows.get(field.window) else return false
+  if field.row >= window.rows.size { return false }
   pose = window.pose_at(frame)
   screen.has(pixel)
     and window.span.has(frame)

@@ -5,6 +5,14 @@ pub data Pixel { x: Int, y: Int }
 // A rectangle has its left column and its top row, and stops just before `right` and `bottom`.
 pub data Rect { left: Int, top: Int, right: Int, bottom: Int }
 
+// What a keyframe may hold. The limit is far beyond the screen, and keeps blends from overflowing.
+const reach = 100_000
+pub type Offset = Int where -reach <= it <= reach
+
+pub type KeyRect = Rect
+  where -reach <= min(min(it.left, it.top), min(it.right, it.bottom))
+    and max(max(it.left, it.top), max(it.right, it.bottom)) <= reach
+
 pub fn Rect.new(x: Int, y: Int, width: Int, height: Int) -> Rect {
   Rect { left: x, top: y, right: x + width, bottom: y + height }
 }

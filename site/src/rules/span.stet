@@ -1,12 +1,19 @@
 // Frames, and ranges of them. Frames count from 0, as they do in video tools.
 
 pub const frames_a_second = 30
+pub const max_frames = 30 * frames_a_second
+
+pub type Frame = Int where 0 <= it < max_frames
 
 // A range of frames, which includes both of its ends.
 pub data Span { first: Size, last: Size } where first <= last
 
 pub fn Span.has(self, frame: Int) -> Bool { @first <= frame <= @last }
 pub fn Span.length(self) -> Int { @last - @first + 1 }
+
+pub fn Span.joined(self, other: Span) -> Span {
+  Span { first: min(@first, other.first), last: max(@last, other.last) }
+}
 
 pub fn Span.label(self) -> Text {
   if @first == @last { "frame {@first}" } else { "frames {@first}–{@last}" }

@@ -1,7 +1,8 @@
 // Keyframes. A track says which two a frame lies between, and its owner blends their values.
 import json { Json }
+import ./span { Frame }
 
-pub data Keyframe<T> { frame: Size, value: T }
+pub data Keyframe<T> { frame: Frame, value: T }
 
 pub type Track<T> { pub readonly keys: List<Keyframe<T>> }
   claim @keys.size > 0
@@ -12,17 +13,8 @@ pub type Track<T> { pub readonly keys: List<Keyframe<T>> }
 
 pub Track<T: Json> is Json
 
-pub fn Track.new<T>(frame: Size, take value: T) -> Track<T> {
+pub fn Track.new<T>(frame: Frame, take value: T) -> Track<T> {
   Track { keys: [Keyframe { frame, value }] }
-}
-
-pub fn Track.from_keys<T>(take keys: List<Keyframe<T>>) -> Track<T> {
-  require keys.size > 0
-  require every later in 0..keys.size {
-    every earlier in 0..later { keys[earlier].frame < keys[later].frame }
-  }
-
-  Track { keys }
 }
 
 pub fn Track.has_key(self, frame: Int) -> Bool { @keys.any(key => key.frame == frame) }
@@ -30,13 +22,18 @@ pub fn Track.has_key(self, frame: Int) -> Bool { @keys.any(key => key.frame == f
 // The positions of the keyframes on each side of a frame. They're the same on a keyframe, and also
 // before the first and after the last, where a track stands still.
 pub fn Track.around(self, frame: Int) -> (Size, Size) {
+  claim result.0 <= result.1 < @keys.size
+  claim result.0 == result.1 or @keys[result.0].frame < frame < @keys[result.1].frame
+  claim never panics
+  claim terminates
+
   before = @keys.find_last_where(key => key.frame <= frame) else return (0, 0)
   is_still = @keys[before].frame == frame or before + 1 == @keys.size
   (before, if is_still { before } else { before + 1 })
 }
 
 // Adds a keyframe, or replaces the one that's on that frame.
-pub fn Track.set(edit self, frame: Size, take value: T) {
+pub fn Track.set(edit self, frame: Frame, take value: T) {
   at = @keys.find_where(key => key.frame >= frame) else @keys.size
   if at < @keys.size and @keys[at].frame == frame {
     @keys[at].value = value

@@ -1,0 +1,79 @@
+// Adds a few keyframes to a path, so that it encloses a given box on each of some frames.
+import ./mask { box_on }
+import ./rect { KeyRect, Rect }
+import ./track { Track }
+
+// On this frame the path has to enclose `needed`, and keep within `slack` pixels of `ideal`.
+pub data Target { frame: Size, needed: Rect, ideal: Rect, slack: Size } where ideal.encloses(needed)
+
+pub spec fn asks_for(targets: [Target], frame: Int, box: Rect) -> Bool {
+  any target in targets { target.frame == frame and target.needed.encloses(box) }
+}
+
+// Puts two lists together. Where both have a target for a frame, one that takes in both is left.
+pub fn merge(first: [Target], second: [Target]) -> List<Target> {
+  claim every target in first { asks_for(result, target.frame, target.needed) }
+  claim every target in second { asks_for(result, target.frame, target.needed) }
+
+  var merged: List<Target> = first
+  for at, target in second {
+    invariant every done in first { asks_for(merged, done.frame, done.needed) }
+    invariant every done in second[..at] { asks_for(merged, done.frame, done.needed) }
+
+    absorb(edit merged, target)
+  }
+
+  merged
+}
+
+fn absorb(edit targets: List<Target>, extra: Target) {
+  claim every target in old targets { asks_for(targets, target.frame, target.needed) }
+  claim asks_for(targets, extra.frame, extra.needed)
+
+  at = targets.find_where(target => target.frame == extra.frame) else return targets.push(extra)
+  needed = targets[at].needed.joined(extra.needed)
+  ideal = targets[at].ideal.joined(extra.ideal)
+  targets[at] = Target { ..extra, needed, ideal }
+}
+
+// No two targets may be for the same frame. A keyframe then settles its target for good, so the
+// loop runs at most once for each.
+pub fn fit(start: Track<KeyRect>, targets: [Target]) -> Track<KeyRect> {
+  claim every target in targets { box_on(result, target.frame).encloses(target.needed) }
+
+  var path = copy start
+  while worst_miss(path, targets) is some(target) { path.set(target.frame, target.ideal) }
+
+  // A later keyframe often makes an earlier one needless.
+  added = path.keys.filter(key => not start.has_key(key.frame))
+  for key in added {
+    var simpler = copy path
+    simpler.remove(key.frame)
+    if worst_miss(simpler, targets) is none { path = simpler }
+  }
+
+  path
+}
+
+fn worst_miss(path: Track<KeyRect>, targets: [Target]) -> Target? {
+  claim if result is none {
+    every target in targets { box_on(path, target.frame).encloses(target.needed) }
+  }
+
+  var worst: Target? = none
+  var farthest = 0
+  for target in targets {
+    box = box_on(path, target.frame)
+    gap = distance(box, target.ideal)
+    is_missed = gap > target.slack or not box.encloses(target.needed)
+    if is_missed and (worst is none or gap > farthest) { (worst, farthest) = (target, gap) }
+  }
+
+  worst
+}
+
+fn distance(a: Rect, b: Rect) -> Int {
+  across = max((a.left - b.left).abs(), (a.right - b.right).abs())
+  down = max((a.top - b.top).abs(), (a.bottom - b.bottom).abs())
+  max(across, down)
+}

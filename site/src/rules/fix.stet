@@ -1,0 +1,77 @@
+// A fix only ever adds cover. It doesn't move a mask off any pixel, since the moderator may have
+// put it there to hide something that nobody marked.
+import ./audit { Leak }
+import ./mask { Mask, is_covered, mask_boxes }
+import ./recording { Recording, screen }
+import ./rect { KeyRect, Pixel, Rect }
+import ./region
+import ./track { Keyframe }
+
+// `replaces` is the position of the mask that this one stands in for, or none if it's a new one.
+pub data Fix { mask: Mask, replaces: Size? }
+
+pub spec fn keeps_cover(before: [Mask], after: [Mask]) -> Bool {
+  every frame: Int {
+    every pixel: Pixel {
+      if is_covered(before, frame, pixel) { is_covered(after, frame, pixel) }
+    }
+  }
+}
+
+pub spec fn Fix.closes(self, recording: Recording, masks: [Mask], leak: Leak) -> Bool {
+  every frame in leak.span.first..=leak.span.last {
+    every pixel: Pixel {
+      if recording.shows(leak.field, frame, pixel) {
+        is_covered(masks, frame, pixel) or @mask.covers(frame, pixel)
+      }
+    }
+  }
+}
+
+pub fn Fix.only_adds_to(self, masks: [Mask]) -> Bool {
+  at = @replaces else return true
+  before = masks.get(at) else return false
+  outgrows(@mask, before)
+}
+
+fn outgrows(after: Mask, before: Mask) -> Bool {
+  claim result == (every frame in before.span.first..=before.span.last {
+    after.span.has(frame) and after.box_at(frame).encloses(before.box_at(frame))
+  })
+
+  for frame in before.span.first..=before.span.last {
+    if not (after.span.has(frame) and after.box_at(frame).encloses(before.box_at(frame))) {
+      return false
+    }
+  }
+
+  true
+}
+
+// Returns false, and changes nothing, for a fix that was made for masks that have since changed.
+pub fn accept(edit masks: List<Mask>, fix: Fix) -> ignorable Bool {
+  claim keeps_cover(old masks, masks)
+  claim result == fix.only_adds_to(old masks)
+  claim if result { masks.has(fix.mask) } else { identical(masks, old masks) }
+
+  if not fix.only_adds_to(masks) { return false }
+  if fix.replaces is some(at) { masks[at] = fix.mask } else { masks.push(fix.mask) }
+  true
+}
+
+// How many more pixels the fix hides, added up over all of its frames.
+pub fn Fix.cost(self, masks: [Mask]) -> Int {
+  var pixels = 0
+  for frame in @mask.span.first..=@mask.span.last {
+    box = @mask.box_at(frame).overlap(screen)
+    pixels += region.area(region.without(box, mask_boxes(masks, frame)))
+  }
+
+  pixels
+}
+
+// The keyframes that the fix adds or changes.
+pub fn Fix.new_keys(self, masks: [Mask]) -> List<Keyframe<KeyRect>> {
+  at = @replaces else return @mask.path.keys
+  @mask.path.keys.filter(key => not masks[at].path.keys.has(key))
+}

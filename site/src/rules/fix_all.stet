@@ -1,0 +1,48 @@
+// Closes every leak at once.
+import ./audit { Leak, is_leaking, judge }
+import ./fix { accept, keeps_cover }
+import ./mask { Mask }
+import ./propose { propose }
+import ./recording { Field, Recording }
+import ./span { Span }
+
+// Accepts the best fix for every leak.
+pub fn fix_all(recording: Recording, edit masks: List<Mask>) {
+  claim keeps_cover(old masks, masks)
+  claim every field: Field {
+    if recording.is_private(field) { is_sealed(recording, masks, field, recording.whole()) }
+  }
+
+  fields = recording.private_fields()
+  for at, field in fields {
+    invariant keeps_cover(old masks, masks)
+    invariant every done in fields[..at] { is_sealed(recording, masks, done, recording.whole()) }
+
+    fix_field(recording, edit masks, field)
+  }
+}
+
+fn fix_field(recording: Recording, edit masks: List<Mask>, field: Field) {
+  claim keeps_cover(old masks, masks)
+  claim is_sealed(recording, masks, field, recording.whole())
+
+  leaks = judge(recording, masks, field).leaks
+  for at, span in leaks {
+    invariant keeps_cover(old masks, masks)
+    invariant every done in leaks[..at] { is_sealed(recording, masks, field, done) }
+
+    fix_leak(recording, edit masks, Leak { field, span })
+  }
+}
+
+fn fix_leak(recording: Recording, edit masks: List<Mask>, leak: Leak) {
+  claim keeps_cover(old masks, masks)
+  claim is_sealed(recording, masks, leak.field, leak.span)
+
+  fixes = propose(recording, masks, leak)
+  accept(edit masks, fixes[0])
+}
+
+spec fn is_sealed(recording: Recording, masks: [Mask], field: Field, span: Span) -> Bool {
+  every frame in span.first..=span.last { not is_leaking(recording, masks, field, frame) }
+}

@@ -1,0 +1,127 @@
+// Proposes keyframes that close a leak.
+import ./audit { Leak, exposed }
+import ./fit { Target, asks_for, fit, merge }
+import ./fix { Fix }
+import ./mask { Mask, box_on, is_covered, unused_id }
+import ./recording { Field, Recording }
+import ./rect { KeyRect, Pixel }
+import ./region
+import ./track { Track }
+
+// A fix leaves this much room round a field, which lets it get by with far fewer keyframes.
+const margin = 4
+
+// Away from the leak, a stretched mask may grow by this much, as its edges are rounded outward.
+const rounding_slack = 2
+
+// The ways to close a leak, with the best first.
+pub fn propose(recording: Recording, masks: [Mask], leak: Leak) -> List<Fix> {
+  claim result.size > 0
+  claim every fix in result {
+    fix.only_adds_to(masks) and fix.closes(recording, masks, leak)
+  }
+
+  follower = new_mask(recording, masks, leak)
+  at = nearest_mask(recording, masks, leak) else return [follower]
+  stretched = stretch(recording, masks, leak, at)
+
+  // One mask is tidier than two, unless it has to swell over much of the picture.
+  is_bloated = stretched.cost(masks) > 2 * follower.cost(masks)
+  if is_bloated { [follower, stretched] } else { [stretched, follower] }
+}
+
+// A new mask that follows all that's in view of the field, for as long as the leak lasts.
+fn new_mask(recording: Recording, masks: [Mask], leak: Leak) -> Fix {
+  claim result.replaces is none and result.closes(recording, masks, leak)
+
+  targets = leak_targets(recording, [], leak)
+  opening = targets.first() else panic("a leak shows something")
+  mask = Mask {
+    id: unused_id(masks),
+    name: "{recording.label(leak.field)} patch",
+    span: leak.span,
+    path: fit(Track(opening.frame, opening.ideal), targets),
+  }
+
+  Fix { mask, replaces: none }
+}
+
+// The mask at this position, with the keyframes and frames that it needs to take in the leak too.
+fn stretch(recording: Recording, masks: [Mask], leak: Leak, at: Size) -> Fix {
+  claim result.only_adds_to(masks)
+  claim result.closes(recording, masks, leak)
+
+  before = masks[at]
+  path = fit(before.path, merge(held_targets(before), leak_targets(recording, masks, leak)))
+  prove every frame in before.span.first..=before.span.last {
+    box_on(path, frame).encloses(before.box_at(frame))
+  }
+
+  Fix { mask: Mask { ..before, span: before.span.joined(leak.span), path }, replaces: at }
+}
+
+// Targets for what shows of the field.
+fn leak_targets(recording: Recording, masks: [Mask], leak: Leak) -> List<Target> {
+  claim asks_for_leak(result, recording, masks, leak, leak.span.last + 1)
+
+  var targets = List<Target>()
+  for frame in leak.span.first..leak.span.last + 1 {
+    invariant asks_for_leak(targets, recording, masks, leak, frame)
+
+    needed = region.bounds(exposed(recording, masks, leak.field, frame)) else continue
+    targets.push(Target { frame, needed, ideal: needed.padded(margin), slack: margin })
+  }
+
+  targets
+}
+
+spec fn asks_for_leak(
+  targets: [Target],
+  recording: Recording,
+  masks: [Mask],
+  leak: Leak,
+  end: Int,
+) -> Bool {
+  every frame in leak.span.first..end {
+    every pixel: Pixel {
+      if recording.shows(leak.field, frame, pixel) and not is_covered(masks, frame, pixel) {
+        any target in targets { target.frame == frame and target.needed.has(pixel) }
+      }
+    }
+  }
+}
+
+// Targets for what a mask covers already.
+fn held_targets(mask: Mask) -> List<Target> {
+  claim every frame in mask.span.first..=mask.span.last {
+    asks_for(result, frame, mask.box_at(frame))
+  }
+
+  var targets = List<Target>()
+  for frame in mask.span.first..mask.span.last + 1 {
+    box = mask.box_at(frame)
+    targets.push(Target { frame, needed: box, ideal: box, slack: rounding_slack })
+  }
+
+  targets
+}
+
+// The mask that lies over the most of the field, during the leak or on the frame to either side.
+fn nearest_mask(recording: Recording, masks: [Mask], leak: Leak) -> Size? {
+  contacts = masks.map(mask => contact(recording, mask, leak))
+  most = try contacts.max()
+  if most > 0 { contacts.find(most) } else { none }
+}
+
+fn contact(recording: Recording, mask: Mask, leak: Leak) -> Int {
+  window = recording.windows[leak.field.window]
+  first = max(leak.span.first - 1, mask.span.first)
+  last = min(leak.span.last + 1, mask.span.last)
+  var pixels = 0
+  for frame in first..=last {
+    field_box = window.value_box(leak.field.row, window.pose_at(frame))
+    pixels += mask.box_at(frame).overlap(field_box).area()
+  }
+
+  pixels
+}
