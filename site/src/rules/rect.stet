@@ -63,6 +63,10 @@ pub fn Rect.joined(self, other: Rect) -> Rect {
   }
 }
 
+pub fn Rect.moved(self, across: Int, down: Int) -> Rect {
+  Rect(@left + across, @top + down, @width(), @height())
+}
+
 pub fn Rect.padded(self, margin: Int) -> Rect {
   Rect {
     left: @left - margin,

@@ -1,0 +1,8 @@
+// Helpers for the page tests.
+import test_tabs { BrowserTab, css }
+
+// The x, y, width and height of a <rect> on the stage.
+pub fn drawn_box(tab: BrowserTab, selector: Str) -> Text {
+  target = css("#screen {selector}")
+  ["x", "y", "width", "height"].map(name => tab.attribute(target, name) else "?").join(" ")
+}

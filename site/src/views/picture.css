@@ -1,0 +1,29 @@
+.sky { fill: #3d4f86; }
+.sun { fill: #f2c9a0; }
+.far-hills { fill: #2f3d6e; }
+.near-hills { fill: #232e57; }
+
+.window { --paper: #fff; --bar: #e3e7ef; --title: #2a3142; --ink: #1c2230; --faint: #636c80; --well: #f0f2f7; }
+.look-chat { --paper: #f4fbf8; --bar: #1c7a63; --title: #fff; --well: #dff1ea; }
+.look-notice { --paper: #f6f4ff; --bar: #5b4bc4; --title: #fff; --well: #e7e3fb; }
+.look-terminal { --paper: #1b2029; --bar: #343c4b; --title: #dde3ee; --ink: #b6f0c8; --faint: #94a0b5; --well: #252c38; }
+
+.shadow { fill: #0004; }
+.paper { fill: var(--paper); }
+.title-bar { fill: var(--bar); }
+.dot { fill: var(--title); opacity: 0.3; }
+.thumb { fill: var(--faint); opacity: 0.4; }
+.title { fill: var(--title); font-size: 14px; font-weight: 600; }
+.label { fill: var(--faint); font-size: 14px; }
+.heading { fill: var(--ink); font-size: 17px; font-weight: 700; }
+.field { fill: var(--well); }
+.value { fill: var(--ink); font: 15px ui-monospace, Menlo, Consolas, monospace; }
+
+/* Smoothing would draw a seam between two masks that meet exactly. */
+.mask, .field, .paper, .exposed { shape-rendering: crispEdges; }
+.mask { fill: #000; }
+
+.x-ray .private { fill: color-mix(in srgb, var(--private) 35%, var(--paper)); }
+.x-ray .mask { fill: #10142b; fill-opacity: 0.78; stroke: var(--mask); vector-effect: non-scaling-stroke; }
+.exposed { fill: var(--leak); fill-opacity: 0.6; }
+.ring { fill: none; stroke: var(--leak); stroke-width: 2; vector-effect: non-scaling-stroke; }
