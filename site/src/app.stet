@@ -1,4 +1,5 @@
 import widgets/tooltips
+import ./views/sidebar { Sidebar }
 import ./views/stage { Stage }
 import ./views/transport { Transport }
 
@@ -8,6 +9,7 @@ view Page() {
       <Stage/>
       <Transport/>
     </main>
+    <Sidebar/>
     <tooltips.Tooltips/>
   </div>
 }

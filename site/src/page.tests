@@ -6,3 +6,7 @@ pub fn drawn_box(tab: BrowserTab, selector: Str) -> Text {
   target = css("#screen {selector}")
   ["x", "y", "width", "height"].map(name => tab.attribute(target, name) else "?").join(" ")
 }
+
+pub fn listed_leaks(tab: BrowserTab) -> List<Text> { tab.texts(css(".leaks .summary")) }
+
+pub fn verdict(tab: BrowserTab) -> Text { tab.texts(css(".verdict h2, .verdict p")).join(": ") }

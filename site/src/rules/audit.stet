@@ -7,6 +7,10 @@ import ./span { Span, are_apart, runs }
 
 pub data Leak { field: Field, span: Span }
 
+pub fn Leak.label(self, recording: Recording) -> Text {
+  "{recording.label(@field)}, {@span.label()}"
+}
+
 pub data Verdict { key field: Field, leaks: List<Span> }
 
 pub fn Verdict.is_safe(self) -> Bool { @leaks.is_empty() }

@@ -24,6 +24,6 @@
 .mask { fill: #000; }
 
 .x-ray .private { fill: color-mix(in srgb, var(--private) 35%, var(--paper)); }
-.x-ray .mask { fill: #10142b; fill-opacity: 0.78; stroke: var(--mask); vector-effect: non-scaling-stroke; }
-.exposed { fill: var(--leak); fill-opacity: 0.6; }
+.x-ray .mask { fill: #1c2780; fill-opacity: 0.72; stroke: var(--mask); vector-effect: non-scaling-stroke; }
+.exposed { fill: #ff7d9b; mix-blend-mode: multiply; }
 .ring { fill: none; stroke: var(--leak); stroke-width: 2; vector-effect: non-scaling-stroke; }

@@ -1,0 +1,72 @@
+// The list of leaks, with a close look at the one that's open.
+import icons { Icon }
+import ../rules/audit { Leak, exposed }
+import ../rules/rect { Rect }
+import ../rules/region
+import ../state/editor
+import ../state/playhead
+import ../state/selection
+import ./picture { Picture }
+
+pub view LeaksPanel() {
+  if editor.leaks.is_empty() {
+    <div class="empty">
+      <Icon name={icons.shield_check}/>
+      if editor.verdicts.is_empty() {
+        <p>"There's nothing to check until you mark a field as private, under Recording."</p>
+      } else {
+        <p>"Nothing leaks. Watch it as posted, and then export the masks."</p>
+      }
+    </div>
+  }
+  <ul class="leaks" tabindex="-1">
+    for leak in editor.leaks key leak { <LeakItem leak={leak} is_open={selection.leak == leak}/> }
+  </ul>
+}
+
+view LeakItem(leak: Leak, is_open: Bool) {
+  <li class.open={is_open}>
+    <button
+      class="plain summary"
+      aria-label={leak.label(editor.recording)}
+      aria-expanded={is_open}
+      on.click={if is_open { selection.close_leak() } else { selection.open_leak(leak) }}
+    >
+      <strong>{editor.recording.label(leak.field)}</strong>
+      " {leak.span.label()} "
+      <span class="badge danger">{leak.span.length().with_noun("frame", "frames")}</span>
+    </button>
+    if is_open {
+      <div class="detail">
+        <Loupe leak={leak} frame={Int(playhead.frame).clamp(leak.span.first, leak.span.last)}/>
+      </div>
+    }
+  </li>
+}
+
+view Loupe(leak: Leak, frame: Int) {
+  pieces = exposed(editor.recording, editor.masks, leak.field, frame)
+  bounds = region.bounds(pieces) else return
+  box = close_up(bounds)
+  pixels = region.area(pieces)
+
+  <figure>
+    <svg
+      viewBox="{box.left} {box.top} {box.width()} {box.height()}"
+      role="img"
+      aria-label="The leak, enlarged"
+    >
+      <Picture recording={editor.recording} masks={editor.masks} frame={frame} is_x_ray={true}/>
+    </svg>
+    <figcaption class="muted">
+      "{pixels.with_noun("pixel shows", "pixels show")} on frame {frame}."
+    </figcaption>
+  </figure>
+}
+
+// A box round the leak that's four times as wide as it's high.
+fn close_up(leak: Rect) -> Rect {
+  width = max(leak.width() + 32, 180)
+  height = width / 4
+  Rect((leak.left + leak.right - width) / 2, (leak.top + leak.bottom - height) / 2, width, height)
+}

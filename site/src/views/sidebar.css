@@ -1,0 +1,17 @@
+aside { display: flex; flex-direction: column; grid-area: 2 / 2; border-left: 1px solid var(--border); }
+
+.verdict {
+  --tone: var(--leak);
+  display: flex;
+  align-items: center;
+  gap: 12px;
+  padding: 12px 16px;
+  background: color-mix(in srgb, var(--tone) 13%, transparent);
+}
+
+.verdict.safe { --tone: var(--safe); }
+.verdict :global(svg) { width: 32px; height: 32px; color: var(--tone); }
+.verdict h2 { margin: 0; font-size: 18px; }
+.verdict p { margin: 0; opacity: 0.8; }
+
+.panel { display: flex; flex: 1; flex-direction: column; gap: 14px; margin: 0; padding: 14px 16px; overflow-y: auto; }

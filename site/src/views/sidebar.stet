@@ -1,0 +1,35 @@
+// The verdict, and the panels under it.
+import icons { Icon }
+import ../state/editor
+import ./leaks_panel { LeaksPanel }
+
+pub view Sidebar() {
+  <aside>
+    <Verdict/>
+    <div class="panel"><LeaksPanel/></div>
+  </aside>
+}
+
+view Verdict() {
+  fields = editor.verdicts.size
+  safe = editor.verdicts.count(verdict => verdict.is_safe())
+  is_safe = fields > 0 and safe == fields
+
+  <div class="verdict" class.safe={is_safe} role="status">
+    <Icon name={if is_safe { icons.shield_check } else { icons.shield_alert }}/>
+    <div>
+      <h2>
+        if fields == 0 {
+          "No private fields"
+        } else if is_safe {
+          "Every private field is safe"
+        } else {
+          {editor.leaks.size.with_noun("leak", "leaks")}
+        }
+      </h2>
+      <p>
+        "{safe} of {fields.with_noun("field", "fields")} safe on all {editor.recording.frames} frames"
+      </p>
+    </div>
+  </div>
+}
