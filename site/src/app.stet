@@ -1,6 +1,7 @@
 import widgets/tooltips
 import ./views/sidebar { Sidebar }
 import ./views/stage { Stage }
+import ./views/timeline { Timeline }
 import ./views/transport { Transport }
 
 view Page() {
@@ -8,6 +9,7 @@ view Page() {
     <main>
       <Stage/>
       <Transport/>
+      <Timeline/>
     </main>
     <Sidebar/>
     <tooltips.Tooltips/>

@@ -4,6 +4,7 @@ import ../rules/span { frames_a_second }
 import ../state/playhead
 import ./controls { IconButton }
 import ./stage { ViewSwitch }
+import ./timeline { Legend }
 
 pub view Transport() {
   seconds = F64(playhead.frame) / F64(frames_a_second)
@@ -19,6 +20,7 @@ pub view Transport() {
     <p class="clock">
       <strong>"Frame {playhead.frame}"</strong><span class="muted">"{seconds.to_fixed(2)} s"</span>
     </p>
+    <Legend/>
     <ViewSwitch/>
   </div>
 }

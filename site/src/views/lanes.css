@@ -1,0 +1,22 @@
+.lane { display: grid; grid-template-columns: min(170px, 32%) minmax(0, 1fr); height: 22px; padding-right: 16px; }
+.name { display: flex; align-items: center; gap: 6px; padding: 0 12px; overflow: hidden; white-space: nowrap; }
+.track { position: relative; cursor: col-resize; touch-action: pan-y; }
+
+.bar { position: absolute; inset-block: 5px; min-width: 2px; border-radius: 3px; pointer-events: none; }
+.playhead { position: absolute; inset-block: 0; width: 1px; background: #fff; pointer-events: none; }
+
+.diamond {
+  position: absolute;
+  top: 50%;
+  width: 9px;
+  height: 9px;
+  min-height: 0;
+  padding: 0;
+  border-radius: 1px;
+  background: #e4e8ff;
+  box-shadow: 0 0 0 1px var(--sunken);
+  translate: -50% -50%;
+  rotate: 45deg;
+}
+
+.diamond:hover { scale: 1.3; }

@@ -1,0 +1,99 @@
+// A lane for each private field and each mask, under a ruler.
+import icons { Icon }
+import ../rules/audit { Leak, Verdict, judge }
+import ../rules/mask { Mask }
+import ../rules/recording { Field }
+import ../rules/span { frames_a_second }
+import ../state/editor
+import ../state/playhead
+import ../state/selection
+import ./lanes { Bar, Diamond, Lane, middle_of, percent }
+
+pub view Timeline() {
+  <section class="timeline" aria-label="Timeline">
+    <Ruler/>
+    <div class="group">
+      for verdict in editor.verdicts { <FieldLane verdict={verdict}/> }
+    </div>
+    <div class="group">
+      for mask in editor.masks { <MaskLane mask={mask}/> }
+    </div>
+  </section>
+}
+
+view Ruler() {
+  step = frames_a_second * editor.recording.frames.ceil_div(10 * frames_a_second)
+
+  <Lane class="ruler">
+    view name() { "Frame" }
+    for tick in 0..editor.recording.frames.ceil_div(step) {
+      <span class="tick" style.left="{middle_of(tick * step)}%">"{tick * step}"</span>
+    }
+    <input
+      type="range"
+      class="sr-only"
+      aria-label="Playhead"
+      min="0"
+      max={playhead.last_frame}
+      value={playhead.frame}
+      on.input={playhead.seek(value)}
+    />
+  </Lane>
+}
+
+view FieldLane(verdict: Verdict) {
+  label = editor.recording.label(verdict.field)
+
+  <Lane role="group" aria-label="{label} {if verdict.is_safe() { "is safe" } else { "leaks" }}">
+    view name() {
+      if verdict.is_safe() {
+        <Icon class="safe" name={icons.shield_check}/>
+      } else {
+        <Icon class="leaky" name={icons.eye}/>
+      }
+      {label}
+    }
+    <InView field={verdict.field}/>
+    for span in verdict.leaks key span.first {
+      <LeakBar leak={Leak { field: verdict.field, span }}/>
+    }
+  </Lane>
+}
+
+// A field is in view on the frames where it would leak if there were no masks.
+view InView(field: Field) {
+  live spans = judge(editor.recording, [], field).leaks
+
+  for span in @spans key span.first { <Bar class="in-view" span={span}/> }
+}
+
+view LeakBar(leak: Leak) {
+  <button
+    class="plain leak"
+    class.open={selection.leak == leak}
+    tabindex="-1"
+    aria-label="Leak of {leak.label(editor.recording)}"
+    data-tip={leak.label(editor.recording)}
+    style.left="{percent(F64(leak.span.first))}%"
+    style.width="{percent(F64(leak.span.length()))}%"
+    on.click={selection.open_leak(leak)}
+  ></button>
+}
+
+view MaskLane(mask: Mask) {
+  <Lane role="group" aria-label="Lane of {mask.name}">
+    view name() { <Icon name={icons.rectangle_horizontal}/> {mask.name} }
+    <Bar class="masked" span={mask.span}/>
+    for key in mask.path.keys key key.frame {
+      <Diamond owner={mask.name} frame={key.frame} on.pick={}/>
+    }
+  </Lane>
+}
+
+pub view Legend() {
+  <p class="legend muted wide-only">
+    <span class="swatch leaking"></span>"Leaking"
+    <span class="swatch in-view"></span>"Covered"
+    <span class="swatch"></span>"Out of view"
+  </p>
+}
