@@ -1,4 +1,6 @@
+import widgets/toasts
 import widgets/tooltips
+import ./views/header { Header }
 import ./views/sidebar { Sidebar }
 import ./views/stage { Stage }
 import ./views/timeline { Timeline }
@@ -6,12 +8,14 @@ import ./views/transport { Transport }
 
 view Page() {
   <div class="app dark">
+    <Header/>
     <main>
       <Stage/>
       <Transport/>
       <Timeline/>
     </main>
     <Sidebar/>
+    <toasts.ToastList/>
     <tooltips.Tooltips/>
   </div>
 }

@@ -13,7 +13,7 @@
   min-height: 0;
   padding: 0;
   border-radius: 1px;
-  background: #e4e8ff;
+  background: var(--diamond, #e4e8ff);
   box-shadow: 0 0 0 1px var(--sunken);
   translate: -50% -50%;
   rotate: 45deg;

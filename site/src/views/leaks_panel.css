@@ -1,3 +1,7 @@
+.intro { display: flex; align-items: center; gap: 16px; }
+.intro p { margin: 0; }
+.intro button { flex: none; }
+
 .leaks { display: grid; gap: 6px; margin: 0; padding: 0; list-style: none; outline: none; }
 .leaks > li { border: 1px solid var(--border); border-radius: 8px; background: var(--card); }
 .leaks > .open { border-color: color-mix(in srgb, var(--leak) 55%, transparent); }

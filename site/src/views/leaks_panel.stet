@@ -4,9 +4,11 @@ import ../rules/audit { Leak, exposed }
 import ../rules/rect { Rect }
 import ../rules/region
 import ../state/editor
+import ../state/fixes
 import ../state/playhead
 import ../state/selection
 import ./picture { Picture }
+import ./proposals { Proposals, ProposedBox }
 
 pub view LeaksPanel() {
   if editor.leaks.is_empty() {
@@ -17,6 +19,11 @@ pub view LeaksPanel() {
       } else {
         <p>"Nothing leaks. Watch it as posted, and then export the masks."</p>
       }
+    </div>
+  } else {
+    <div class="intro">
+      <p class="muted">"A fix only adds cover. It never uncovers a pixel."</p>
+      <button on.click={fixes.accept_all()}><Icon name={icons.wand_sparkles}/>"Fix all"</button>
     </div>
   }
   <ul class="leaks" tabindex="-1">
@@ -39,6 +46,7 @@ view LeakItem(leak: Leak, is_open: Bool) {
     if is_open {
       <div class="detail">
         <Loupe leak={leak} frame={Int(playhead.frame).clamp(leak.span.first, leak.span.last)}/>
+        <Proposals/>
       </div>
     }
   </li>
@@ -57,6 +65,7 @@ view Loupe(leak: Leak, frame: Int) {
       aria-label="The leak, enlarged"
     >
       <Picture recording={editor.recording} masks={editor.masks} frame={frame} is_x_ray={true}/>
+      <ProposedBox frame={frame}/>
     </svg>
     <figcaption class="muted">
       "{pixels.with_noun("pixel shows", "pixels show")} on frame {frame}."

@@ -3,6 +3,7 @@ import ../rules/recording { screen }
 import ../state/editor
 import ../state/playhead
 import ./picture { Picture }
+import ./proposals { ProposedBox }
 
 var is_x_ray = true
 
@@ -20,6 +21,7 @@ pub view Stage() {
         frame={playhead.frame}
         is_x_ray={@is_x_ray}
       />
+      if @is_x_ray { <ProposedBox frame={playhead.frame}/> }
     </svg>
   </section>
 }

@@ -19,6 +19,8 @@
 .leaky { color: var(--leak); }
 .in-view { background: color-mix(in srgb, var(--safe) 45%, var(--sunken)); }
 .masked { background: color-mix(in srgb, var(--mask) 50%, var(--sunken)); }
+.proposal { --diamond: var(--safe); color: var(--safe); }
+.proposed { border: 1px dashed color-mix(in srgb, var(--safe) 60%, transparent); }
 .leak, .leaking { background: var(--leak); }
 
 /* A leak is taller than the cover round it, so that color isn't all that tells them apart. */

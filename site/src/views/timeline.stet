@@ -5,6 +5,7 @@ import ../rules/mask { Mask }
 import ../rules/recording { Field }
 import ../rules/span { frames_a_second }
 import ../state/editor
+import ../state/fixes
 import ../state/playhead
 import ../state/selection
 import ./lanes { Bar, Diamond, Lane, middle_of, percent }
@@ -13,7 +14,10 @@ pub view Timeline() {
   <section class="timeline" aria-label="Timeline">
     <Ruler/>
     <div class="group">
-      for verdict in editor.verdicts { <FieldLane verdict={verdict}/> }
+      for verdict in editor.verdicts {
+        <FieldLane verdict={verdict}/>
+        if selection.leak?.field == verdict.field { <ProposalLane/> }
+      }
     </div>
     <div class="group">
       for mask in editor.masks { <MaskLane mask={mask}/> }
@@ -78,6 +82,18 @@ view LeakBar(leak: Leak) {
     style.width="{percent(F64(leak.span.length()))}%"
     on.click={selection.open_leak(leak)}
   ></button>
+}
+
+view ProposalLane() {
+  proposal = fixes.previewed else return
+
+  <Lane class="proposal">
+    view name() { <Icon name={icons.corner_down_right}/> "Proposed fix" }
+    <Bar class="proposed" span={proposal.mask.span}/>
+    for key in proposal.new_keys(editor.masks) key key.frame {
+      <Diamond owner="Proposed fix" frame={key.frame}/>
+    }
+  </Lane>
 }
 
 view MaskLane(mask: Mask) {

@@ -1,0 +1,31 @@
+// The fixes on offer for the leak that's open.
+import widgets/toasts
+import ../rules/fix { Fix, accept }
+import ../rules/fix_all { fix_all }
+import ../rules/propose { propose }
+import ./editor
+import ./selection
+
+var pointed_at: Fix? = none
+
+pub live proposals: List<Fix> = if selection.leak is some(leak) {
+  propose(editor.recording, editor.masks, leak)
+} else {
+  []
+}
+
+// The one that's outlined on the stage and in the timeline.
+pub live previewed: Fix? =
+  @proposals.get(@proposals.find_where(found => found == @pointed_at) else 0)
+
+pub fn preview(proposal: Fix) { @pointed_at = proposal }
+
+pub fn accept_one(proposal: Fix) {
+  editor.change(project => accept(edit project.masks, proposal))
+}
+
+pub fn accept_all() {
+  count = editor.leaks.size
+  editor.change(project => fix_all(project.recording, edit project.masks))
+  toasts.show("Closed {count.with_noun("leak", "leaks")}.", kind: :success)
+}
