@@ -11,6 +11,10 @@ pub data Span { first: Size, last: Size } where first <= last
 pub fn Span.has(self, frame: Int) -> Bool { @first <= frame <= @last }
 pub fn Span.length(self) -> Int { @last - @first + 1 }
 
+// Moving one end past the other takes that one along.
+pub fn Span.starting_on(self, first: Size) -> Span { Span { first, last: max(first, @last) } }
+pub fn Span.ending_on(self, last: Size) -> Span { Span { first: min(@first, last), last } }
+
 pub fn Span.joined(self, other: Span) -> Span {
   Span { first: min(@first, other.first), last: max(@last, other.last) }
 }

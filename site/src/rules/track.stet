@@ -17,6 +17,7 @@ pub fn Track.new<T>(frame: Frame, take value: T) -> Track<T> {
   Track { keys: [Keyframe { frame, value }] }
 }
 
+pub fn Track.frames(self) -> List<Frame> { @keys.map(key => key.frame) }
 pub fn Track.has_key(self, frame: Int) -> Bool { @keys.any(key => key.frame == frame) }
 
 // The positions of the keyframes on each side of a frame. They're the same on a keyframe, and also
@@ -46,4 +47,8 @@ pub fn Track.set(edit self, frame: Frame, take value: T) {
 pub fn Track.remove(edit self, frame: Int) {
   at = @keys.find_where(key => key.frame == frame) else return
   if @keys.size > 1 { _ = @keys.remove(at) }
+}
+
+pub fn Track.toggle(edit self, frame: Frame, take value: T) {
+  if @has_key(frame) { @remove(frame) } else { @set(frame, value) }
 }

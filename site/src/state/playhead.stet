@@ -14,6 +14,8 @@ pub fn seek(target: Int) {
   @wanted = target.clamp(0, @last_frame)
 }
 
+pub fn pause() { @is_playing = false }
+
 pub fn step(frames: Int) { seek(@frame + frames) }
 
 pub fn toggle() {

@@ -1,16 +1,38 @@
 // What the moderator is looking at.
 import ../rules/audit { Leak, peak }
+import ../rules/mask { Mask }
 import ./editor
 import ./playhead
 
+pub table Panel | title: Str {
+  leaks         | "Leaks"
+  masks         | "Masks"
+}
+
+pub var panel = Panel.leaks
+var mask_id: Int? = none
 var chosen_leak: Leak? = editor.leaks.last_where(leak => leak.span.has(playhead.frame))
 
 // A leak stops being open once an edit has closed it or changed its frames.
-pub live leak: Leak? = editor.leaks.first_where(found => found == @chosen_leak)
+pub live leak: Leak? = if @panel == :leaks {
+  editor.leaks.first_where(found => found == @chosen_leak)
+} else {
+  none
+}
+
+pub live mask: Mask? = if @panel == :masks { editor.project.mask(@mask_id) } else { none }
 
 pub fn open_leak(chosen: Leak) {
+  @panel = :leaks
   @chosen_leak = chosen
   playhead.seek(peak(editor.recording, editor.masks, chosen).frame)
 }
 
 pub fn close_leak() { @chosen_leak = none }
+
+pub fn show_panel(chosen: Panel) { @panel = chosen }
+
+pub fn choose_mask(id: Int?) {
+  @mask_id = id
+  if id is not none { @panel = :masks }
+}

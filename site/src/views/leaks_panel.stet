@@ -26,7 +26,7 @@ pub view LeaksPanel() {
       <button on.click={fixes.accept_all()}><Icon name={icons.wand_sparkles}/>"Fix all"</button>
     </div>
   }
-  <ul class="leaks" tabindex="-1">
+  <ul class="cards leaks" tabindex="-1">
     for leak in editor.leaks key leak { <LeakItem leak={leak} is_open={selection.leak == leak}/> }
   </ul>
 }

@@ -1,12 +1,30 @@
 // The verdict, and the panels under it.
 import icons { Icon }
+import widgets/tabs
 import ../state/editor
+import ../state/selection { Panel }
 import ./leaks_panel { LeaksPanel }
+import ./masks_panel { MasksPanel }
 
 pub view Sidebar() {
   <aside>
     <Verdict/>
-    <div class="panel"><LeaksPanel/></div>
+    <tabs.Tabs
+      id="panels"
+      class="tabs"
+      aria-label="Panels"
+      items={Panel.all}
+      selected={selection.panel}
+      on.select={selection.show_panel(value)}
+    >
+      view label(panel) { {panel.title} }
+    </tabs.Tabs>
+    <tabs.Panel id="panels" class="panel">
+      match selection.panel {
+        :leaks => <LeaksPanel/>
+        :masks => <MasksPanel/>
+      }
+    </tabs.Panel>
   </aside>
 }
 

@@ -97,11 +97,24 @@ view ProposalLane() {
 }
 
 view MaskLane(mask: Mask) {
-  <Lane role="group" aria-label="Lane of {mask.name}">
-    view name() { <Icon name={icons.rectangle_horizontal}/> {mask.name} }
+  <Lane
+    role="group"
+    aria-label="Lane of {mask.name}"
+    class.selected={selection.mask?.id == mask.id}
+  >
+    view name() {
+      <Icon name={icons.rectangle_horizontal}/>
+      <button
+        class="plain pick"
+        aria-label="Select {mask.name}"
+        on.click={selection.choose_mask(mask.id)}
+      >
+        {mask.name}
+      </button>
+    }
     <Bar class="masked" span={mask.span}/>
-    for key in mask.path.keys key key.frame {
-      <Diamond owner={mask.name} frame={key.frame} on.pick={}/>
+    for frame in mask.path.frames() {
+      <Diamond owner={mask.name} frame={frame} on.pick={selection.choose_mask(mask.id)}/>
     }
   </Lane>
 }

@@ -1,0 +1,63 @@
+import test_tabs { css, open_tab, role }
+import ../page { drawn_box, enter, listed_leaks, seek, verdict }
+
+with test_tabs
+
+test "a mask is added, keyframed and deleted" {
+  tab = open_tab("/")
+  tab.click(role(:tab, "Masks"))
+  tab.click("Add mask")
+  expect tab.is_disabled("Remove keyframe")
+  seek(tab, 60)
+  enter(tab, "X", "480")
+  enter(tab, "Y", "200")
+  seek(tab, 52)
+  expect drawn_box(tab, ".mask[width='200']") == "400 240 200 40"
+
+  tab.click("Go to keyframe 50")
+  tab.click("Remove keyframe")
+  expect drawn_box(tab, ".mask[width='200']") == "480 200 200 40"
+  tab.click("Add keyframe")
+  expect tab.texts(css(".keyframes button")) == ["50", "60", "Remove keyframe"]
+  expect tab.texts(css(".masks .summary")).last() == "Mask 6 frames 0–299"
+  tab.click("Delete mask")
+  expect tab.texts(css(".masks .summary")).last() == "Phone mask frames 20–150"
+}
+
+test "a mask that's a pixel too narrow on one frame, or ends a frame early, is caught" {
+  tab = open_tab("/")
+  tab.click("Name mask, keyframe 55")
+  enter(tab, "Width", "143")
+  expect verdict(tab).starts_with("5 leaks")
+  enter(tab, "Width", "142")
+  enter(tab, "Last frame", "298")
+  tab.click(role(:tab, "Leaks"))
+  expect listed_leaks(tab).filter(leak => leak.starts_with("Name"))
+    == ["Name frame 55 1 frame", "Name frame 299 1 frame"]
+}
+
+test "entries that make no sense are put right" {
+  tab = open_tab("/")
+  tab.click("Select Phone mask")
+  enter(tab, "First frame", "5000")
+  expect (tab.value("First frame"), tab.value("Last frame")) == ("299", "299")
+  expect tab.is_visible("The mask is off on this frame.")
+  enter(tab, "Last frame", "400")
+  expect tab.value("Last frame") == "299"
+  enter(tab, "Height", "-3")
+  expect tab.value("Height") == "1"
+  enter(tab, "X", "")
+  enter(tab, role(:field, "Name"), "  ")
+  expect (tab.value("X"), tab.value(role(:field, "Name"))) == ("663", "Phone mask")
+}
+
+test "a number that's left half entered doesn't land on another frame" {
+  tab = open_tab("/")
+  tab.click("Phone mask, keyframe 20")
+  tab.type("X", "600")
+  tab.point_at(css(".ruler .track"), 200.0, 10.0)
+  tab.pointer_down()
+  tab.pointer_up()
+  expect tab.texts(css(".keyframes button")) == ["20", "Add keyframe"]
+  expect tab.value("X") == "600"
+}
