@@ -17,3 +17,15 @@ pub fn enter(tab: BrowserTab, field: Str, text: Str) {
   tab.type(field, text)
   tab.press("enter")
 }
+
+// Presses on the stage and moves the pointer, without letting go.
+pub fn pull(tab: BrowserTab, from: (Int, Int), to: (Int, Int)) {
+  tab.point_at(css("#screen"), F64(from.0), F64(from.1))
+  tab.pointer_down()
+  tab.point_at(css("#screen"), F64(to.0), F64(to.1))
+}
+
+pub fn drag(tab: BrowserTab, from: (Int, Int), to: (Int, Int)) {
+  pull(tab, from, to)
+  tab.pointer_up()
+}

@@ -26,6 +26,7 @@ pub fn Rect.area(self) -> Int {
 }
 
 pub fn Rect.corner(self) -> Pixel { Pixel { x: @left, y: @top } }
+pub fn Rect.middle(self) -> Pixel { Pixel { x: (@left + @right) / 2, y: (@top + @bottom) / 2 } }
 
 pub fn Rect.has(self, pixel: Pixel) -> Bool {
   @left <= pixel.x < @right and @top <= pixel.y < @bottom

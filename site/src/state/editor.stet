@@ -4,24 +4,58 @@ import ../rules/audit { judge_all, leaks_in_order }
 import ../rules/project { Project }
 import ../samples/samples { Sample }
 
-pub var project = Sample.refund.project()
+// The project as it is without the drag that's under way.
+pub var settled = Sample.refund.project()
+var dragged: Project? = none
 var history = undo.History<Project>.new(max_steps: 200)
 
+pub live project: Project = @dragged else @settled
 pub live recording = @project.recording
 pub live masks = @project.masks
 pub live verdicts = judge_all(@recording, @masks)
 pub live leaks = leaks_in_order(@verdicts)
+pub live is_dragging = @dragged is not none
 pub live can_undo = @history.can_undo()
 pub live can_redo = @history.can_redo()
 
-// Makes a change as one step of Undo.
-pub fn change(make_change: fn(edit Project)) {
-  var changed = copy @project
-  make_change(edit changed)
-  if changed == @project { return }
-  @history.record(@project)
-  @project = changed
+// Any change ends a drag, which was begun on a project that's no longer there.
+fn settle(changed: Project) {
+  cancel_drag()
+  @settled = changed
 }
 
-pub fn undo_step() { @history.undo(edit @project) }
-pub fn redo_step() { @history.redo(edit @project) }
+// Makes a change as one step of Undo.
+pub fn change(make_change: fn(edit Project)) {
+  var changed = copy @settled
+  make_change(edit changed)
+  if changed == @settled { return }
+  @history.record(@settled)
+  settle(changed)
+}
+
+pub fn undo_step() {
+  var restored = copy @settled
+  if @history.undo(edit restored) { settle(restored) }
+}
+
+pub fn redo_step() {
+  var restored = copy @settled
+  if @history.redo(edit restored) { settle(restored) }
+}
+
+pub fn begin_drag() { @dragged = @settled }
+pub fn cancel_drag() { @dragged = none }
+
+// Shows and audits all that the drag has done since it began, without keeping it yet.
+pub fn drag(make_change: fn(edit Project)) {
+  if not @is_dragging { return }
+  var changed = copy @settled
+  make_change(edit changed)
+  @dragged = changed
+}
+
+pub fn finish_drag() {
+  outcome = @dragged else return
+  cancel_drag()
+  change(it => it = copy outcome)
+}

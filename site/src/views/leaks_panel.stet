@@ -77,5 +77,5 @@ view Loupe(leak: Leak, frame: Int) {
 fn close_up(leak: Rect) -> Rect {
   width = max(leak.width() + 32, 180)
   height = width / 4
-  Rect((leak.left + leak.right - width) / 2, (leak.top + leak.bottom - height) / 2, width, height)
+  Rect(leak.middle().x - width / 2, leak.middle().y - height / 2, width, height)
 }

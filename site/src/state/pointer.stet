@@ -1,0 +1,74 @@
+// Follows the pointer on the stage.
+import ../rules/gesture { Gesture, mask_gesture }
+import ../rules/recording { screen }
+import ../rules/rect { Pixel }
+import ../rules/span { Frame }
+import ./editor
+import ./playhead
+import ./selection
+
+// A hand moves a little as it clicks, and that shouldn't set a keyframe.
+const click_wobble = 3
+
+data Press { pointer: Int, gesture: Gesture, frame: Frame, from: Pixel }
+
+var press: Press? = none
+var has_moved = false
+var hovered = Pixel { x: 0, y: 0 }
+
+// What the pointer is doing, or would do if it were pressed.
+pub live gesture: Gesture = @press?.gesture else gesture_at(@hovered)
+
+fn gesture_at(pixel: Pixel) -> Gesture {
+  mask_gesture(editor.masks, selection.mask, playhead.frame, pixel)
+}
+
+fn pixel_under(event: PointerEvent) -> Pixel {
+  scale = F64(screen.width()) / event.width
+  Pixel {
+    x: (event.x * scale).round().to_int_clamped(0, screen.width()),
+    y: (event.y * scale).round().to_int_clamped(0, screen.height()),
+  }
+}
+
+pub fn down(event: PointerEvent) {
+  if event.button != 0 or editor.is_dragging { return }
+  from = pixel_under(event)
+  begun = gesture_at(from)
+  match begun {
+    :draw_mask => selection.choose_mask(none)
+    :pull_mask(id, _) => selection.choose_mask(id)
+  }
+
+  playhead.pause()
+  editor.begin_drag()
+  @press = Press { pointer: event.id, gesture: begun, frame: playhead.frame, from }
+  @has_moved = false
+}
+
+pub fn move(event: PointerEvent) {
+  to = pixel_under(event)
+  @hovered = to
+  held = @press else return
+  if held.pointer != event.id { return }
+  if max((to.x - held.from.x).abs(), (to.y - held.from.y).abs()) > click_wobble {
+    @has_moved = true
+  }
+
+  if @has_moved {
+    editor.drag(project => held.gesture.apply(edit project, held.frame, held.from, to))
+  }
+}
+
+pub fn up(event: PointerEvent) {
+  if @press?.pointer != event.id { return }
+  @press = none
+  is_new_mask = editor.masks.size > editor.settled.masks.size
+  editor.finish_drag()
+  if is_new_mask { selection.choose_mask(editor.masks.last()?.id) }
+}
+
+pub fn cancel() {
+  @press = none
+  editor.cancel_drag()
+}
