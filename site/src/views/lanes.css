@@ -10,8 +10,7 @@
   top: 50%;
   width: 9px;
   height: 9px;
-  min-height: 0;
-  padding: 0;
+  cursor: grab;
   border-radius: 1px;
   background: var(--diamond, #e4e8ff);
   box-shadow: 0 0 0 1px var(--sunken);

@@ -11,9 +11,15 @@ fn frame_under(event: PointerEvent) -> Int {
     .to_int_clamped(0, playhead.last_frame)
 }
 
-// Dragging along a lane moves the playhead.
-pub view Lane(name: view(), children: view(), ...div) {
+// Dragging along a lane moves the playhead, unless it began on something in the lane. For that,
+// `on.slide` has each move, and `on.release` says whether the drag was finished or called off.
+pub view Lane(name: view(), children: view(), on.slide: PointerEvent, on.release: Bool, ...div) {
   var is_scrubbing = false
+
+  fn release(is_finished: Bool) {
+    @is_scrubbing = false
+    on.release(is_finished)
+  }
 
   <div class="lane" ...>
     <div class="name">name()</div>
@@ -24,9 +30,11 @@ pub view Lane(name: view(), children: view(), ...div) {
         @is_scrubbing = true
         playhead.seek(frame_under(event))
       }
-      on.pointermove={if @is_scrubbing { playhead.seek(frame_under(event)) }}
-      on.pointerup={@is_scrubbing = false}
-      on.pointercancel={@is_scrubbing = false}
+      on.pointermove={
+        if @is_scrubbing { playhead.seek(frame_under(event)) } else { on.slide(event) }
+      }
+      on.pointerup={release(true)}
+      on.pointercancel={release(false)}
     >
       children()
       <div class="playhead" style.left="{middle_of(playhead.frame)}%"></div>
@@ -43,16 +51,13 @@ pub view Bar(span: Span, ...div) {
   ></div>
 }
 
-pub view Diamond(owner: Str, frame: Int, on.pick) {
-  <button
-    class="plain diamond"
-    tabindex="-1"
+pub view Diamond(owner: Str, frame: Int, ...div) {
+  <div
+    class="diamond"
+    role="img"
     aria-label="{owner}, keyframe {frame}"
     data-tip="Keyframe on frame {frame}"
     style.left="{middle_of(frame)}%"
-    on.click={
-      playhead.seek(frame)
-      on.pick()
-    }
-  ></button>
+    ...
+  ></div>
 }

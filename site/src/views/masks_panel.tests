@@ -26,7 +26,7 @@ test "a mask is added, keyframed and deleted" {
 
 test "a mask that's a pixel too narrow on one frame, or ends a frame early, is caught" {
   tab = open_tab("/")
-  tab.click("Name mask, keyframe 55")
+  tab.click(role(:img, "Name mask, keyframe 55"))
   enter(tab, "Width", "143")
   expect verdict(tab).starts_with("5 leaks")
   enter(tab, "Width", "142")
@@ -53,7 +53,7 @@ test "entries that make no sense are put right" {
 
 test "a number that's left half entered doesn't land on another frame" {
   tab = open_tab("/")
-  tab.click("Phone mask, keyframe 20")
+  tab.click(role(:img, "Phone mask, keyframe 20"))
   tab.type("X", "600")
   tab.point_at(css(".ruler .track"), 200.0, 10.0)
   tab.pointer_down()

@@ -15,13 +15,9 @@
 .ruler:has(:focus-visible) { outline: 2px solid var(--mask); outline-offset: -2px; }
 .tick { position: absolute; bottom: 0; padding-left: 3px; border-left: 1px solid #fff3; pointer-events: none; }
 
-.selected { background: color-mix(in srgb, var(--mask) 18%, transparent); }
-.pick { flex: 1; min-height: 0; padding: 0; overflow: hidden; text-overflow: ellipsis; white-space: nowrap; }
-
 .safe { color: var(--safe); }
 .leaky { color: var(--leak); }
 .in-view { background: color-mix(in srgb, var(--safe) 45%, var(--sunken)); }
-.masked { background: color-mix(in srgb, var(--mask) 50%, var(--sunken)); }
 .proposal { --diamond: var(--safe); color: var(--safe); }
 .proposed { border: 1px dashed color-mix(in srgb, var(--safe) 60%, transparent); }
 .leak, .leaking { background: var(--leak); }

@@ -3,11 +3,13 @@ import icons { Icon }
 import ../rules/audit { Leak, Verdict, judge }
 import ../rules/mask { Mask }
 import ../rules/recording { Field }
+import ../rules/retime { Retime }
 import ../rules/span { frames_a_second }
 import ../state/editor
 import ../state/fixes
 import ../state/playhead
 import ../state/selection
+import ./clip_lane { ClipLane }
 import ./lanes { Bar, Diamond, Lane, middle_of, percent }
 
 pub view Timeline() {
@@ -91,32 +93,27 @@ view ProposalLane() {
     view name() { <Icon name={icons.corner_down_right}/> "Proposed fix" }
     <Bar class="proposed" span={proposal.mask.span}/>
     for key in proposal.new_keys(editor.masks) key key.frame {
-      <Diamond owner="Proposed fix" frame={key.frame}/>
+      <Diamond owner="Proposed fix" frame={key.frame} on.pointerdown={playhead.seek(key.frame)}/>
     }
   </Lane>
 }
 
 view MaskLane(mask: Mask) {
-  <Lane
-    role="group"
-    aria-label="Lane of {mask.name}"
-    class.selected={selection.mask?.id == mask.id}
-  >
-    view name() {
-      <Icon name={icons.rectangle_horizontal}/>
-      <button
-        class="plain pick"
-        aria-label="Select {mask.name}"
-        on.click={selection.choose_mask(mask.id)}
-      >
-        {mask.name}
-      </button>
-    }
-    <Bar class="masked" span={mask.span}/>
-    for frame in mask.path.frames() {
-      <Diamond owner={mask.name} frame={frame} on.pick={selection.choose_mask(mask.id)}/>
-    }
-  </Lane>
+  fn retime(change: Retime) {
+    editor.drag(
+      project => project.change_mask(mask.id, it => change.apply(edit it.span, edit it.path))
+    )
+  }
+
+  <ClipLane
+    title={mask.name}
+    icon={icons.rectangle_horizontal}
+    span={mask.span}
+    frames={mask.path.frames()}
+    is_selected={selection.mask?.id == mask.id}
+    on.pick={selection.choose_mask(mask.id)}
+    on.retime={retime(value)}
+  />
 }
 
 pub view Legend() {

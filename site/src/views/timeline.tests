@@ -1,4 +1,4 @@
-import test_tabs { BrowserTab, css, open_tab }
+import test_tabs { BrowserTab, css, open_tab, role }
 
 with test_tabs
 
@@ -15,7 +15,7 @@ test "bars are drawn over their own frames" {
   tab = open_tab("/")
   expect drawn_frames(tab, "[aria-label='Phone leaks'] .leak") == "134–299"
   expect drawn_frames(tab, "[aria-label='Phone leaks'] .in-view") == "20–299"
-  expect drawn_frames(tab, "[aria-label='Lane of Card mask'] .masked") == "40–199"
+  expect drawn_frames(tab, "[aria-label='Lane of Card mask'] .clip") == "40–199"
   expect tab.count(css("[aria-label='Card leaks'] .in-view")) == 2
   expect tab.count(css("[aria-label='Name is safe'] .safe")) == 1
 }
@@ -39,6 +39,6 @@ test "a leak or a keyframe takes the playhead to its frame" {
   tab.pointer_down()
   tab.pointer_up()
   expect tab.is_visible("Frame 240")
-  tab.click("Email mask, keyframe 85")
+  tab.click(role(:img, "Email mask, keyframe 85"))
   expect tab.is_visible("Frame 85")
 }

@@ -1,0 +1,76 @@
+// A lane whose two ends and whose keyframes can be dragged to other frames.
+import icons { Icon }
+import ../rules/retime { Marker, Retime }
+import ../rules/span { Frame, Span }
+import ../state/editor
+import ../state/playhead
+import ./lanes { Bar, Diamond, Lane, percent }
+
+const click_wobble = 3.0
+
+data Hold { marker: Marker, frame: Size, client_x: F64 }
+
+pub view ClipLane(
+  title: Str,
+  icon: icons.Drawing,
+  span: Span,
+  frames: [Frame],
+  is_selected: Bool,
+  on.pick,
+  on.retime: Retime,
+) {
+  var hold: Hold? = none
+  var has_moved = false
+
+  fn grab(marker: Marker, frame: Size, event: PointerEvent) {
+    if event.button != 0 or editor.is_dragging { return }
+    on.pick()
+    playhead.seek(frame)
+    editor.begin_drag()
+    @hold = Hold { marker, frame, client_x: event.client_x }
+    @has_moved = false
+  }
+
+  fn follow(event: PointerEvent) {
+    held = @hold else return
+    distance = event.client_x - held.client_x
+    if distance.abs() > click_wobble { @has_moved = true }
+    if not @has_moved { return }
+    shift = distance / event.width * F64(editor.recording.frames)
+    playhead.seek((F64(held.frame) + shift).round().to_int_clamped(0, playhead.last_frame))
+    on.retime(Retime { marker: held.marker, from: held.frame, to: playhead.frame })
+  }
+
+  fn release(is_kept: Bool) {
+    if @hold is none { return }
+    @hold = none
+    if is_kept { editor.finish_drag() } else { editor.cancel_drag() }
+  }
+
+  <Lane
+    role="group"
+    aria-label="Lane of {title}"
+    class.selected={is_selected}
+    on.slide={follow(value)}
+    on.release={release(value)}
+  >
+    view name() {
+      <Icon name={icon}/>
+      <button class="plain pick" aria-label="Select {title}" on.click={on.pick()}>{title}</button>
+    }
+    <Bar class="clip" span={span}/>
+    <div
+      class="trim first"
+      style.left="{percent(F64(span.first))}%"
+      on.pointerdown={grab(:first, span.first, event)}
+    ></div>
+    <div
+      class="trim last"
+      style.left="{percent(F64(span.last + 1))}%"
+      on.pointerdown={grab(:last, span.last, event)}
+    ></div>
+    for i, frame in frames key i {
+      <Diamond owner={title} frame={frame} on.pointerdown={grab(:keyframe, frame, event)}/>
+    }
+  </Lane>
+}

@@ -1,0 +1,29 @@
+import test_tabs { BrowserTab, css, open_tab }
+import ../page { verdict }
+
+with test_tabs
+
+fn slide(tab: BrowserTab, lane: Str, from: F64, by: F64) {
+  track = css("[aria-label='Lane of {lane}'] .track")
+  frame_width = tab.bounding_box(track).width / 300.0
+  tab.point_at(track, from * frame_width, 11.0)
+  tab.pointer_down()
+  tab.point_at(track, (from + by) * frame_width, 11.0)
+  tab.pointer_up()
+}
+
+test "the ends of a mask are dragged to other frames" {
+  tab = open_tab("/")
+  slide(tab, "Card mask 2", 237.0, -11.0)
+  expect tab.value("First frame") == "230" and verdict(tab).starts_with("4 leaks")
+  slide(tab, "Phone mask", 152.0, 160.0)
+  expect tab.value("Last frame") == "299"
+}
+
+test "a keyframe is dragged to another frame, but not onto its neighbor" {
+  tab = open_tab("/")
+  slide(tab, "Email mask", 85.5, -45.0)
+  expect tab.is_disabled("Undo")
+  slide(tab, "Email mask", 85.5, -65.0)
+  expect tab.texts(css(".keyframes button")) == ["20", "40", "Remove keyframe"]
+}
