@@ -29,3 +29,8 @@ pub fn drag(tab: BrowserTab, from: (Int, Int), to: (Int, Int)) {
   pull(tab, from, to)
   tab.pointer_up()
 }
+
+pub fn choose(tab: BrowserTab, item: Str) {
+  tab.click("Choose a recording")
+  tab.click(item)
+}

@@ -1,4 +1,5 @@
 // The recordings that the page comes with.
+import json { Json }
 import ../rules/mask { Mask }
 import ../rules/project { Project }
 import ../rules/recording { MockWindow, Pose, Recording }
@@ -12,6 +13,8 @@ pub table Sample | title: Str            | summary: Str {
   api_key        | "Rotating an API key" | "A terminal that jumps, with no masks yet"
   spammer        | "Banning a spammer"   | "A list that scrolls as it's dragged, with no masks yet"
 }
+
+pub Sample is Json
 
 pub fn Sample.project(self) -> Project {
   (frames, windows) = match self {

@@ -1,14 +1,24 @@
 // The project that's open, and what the audit makes of it.
+import json { Json }
+import storage
 import extra/undo
 import ../rules/audit { judge_all, leaks_in_order }
 import ../rules/project { Project }
 import ../samples/samples { Sample }
 
-// The project as it is without the drag that's under way.
-pub var settled = Sample.refund.project()
+// Each sample keeps its own edits, so opening another loses nothing.
+data Work { edited: Map<Sample, Project> = Map() }
+Work is Json
+
+live work = storage.slot("work", Work {}, on.outside_change: forget_history())
+live opened = storage.slot("sample", Sample.refund, on.outside_change: forget_history())
 var dragged: Project? = none
 var history = undo.History<Project>.new(max_steps: 200)
 
+pub live sample: Sample = @opened.value
+
+// The project as it is without the drag that's under way.
+pub live settled: Project = @work.value.edited.get(@sample) else @sample.project()
 pub live project: Project = @dragged else @settled
 pub live recording = @project.recording
 pub live masks = @project.masks
@@ -21,7 +31,24 @@ pub live can_redo = @history.can_redo()
 // Any change ends a drag, which was begun on a project that's no longer there.
 fn settle(changed: Project) {
   cancel_drag()
-  @settled = changed
+  edited_sample = @sample
+  @work.change(it => it.edited[edited_sample] = changed)
+}
+
+fn forget_history() {
+  cancel_drag()
+  @history.clear()
+}
+
+pub fn open(chosen: Sample) {
+  if chosen == @sample { return }
+  forget_history()
+  @opened.set(chosen)
+}
+
+pub fn start_over() {
+  original = @sample.project()
+  change(it => it = copy original)
 }
 
 // Makes a change as one step of Undo.

@@ -1,6 +1,7 @@
 // What the moderator is looking at.
 import ../rules/audit { Leak, peak }
 import ../rules/mask { Mask }
+import ../samples/samples { Sample }
 import ./editor
 import ./playhead
 
@@ -35,4 +36,11 @@ pub fn show_panel(chosen: Panel) { @panel = chosen }
 pub fn choose_mask(id: Int?) {
   @mask_id = id
   if id is not none { @panel = :masks }
+}
+
+pub fn open_sample(sample: Sample) {
+  editor.open(sample)
+  playhead.seek(0)
+  choose_mask(none)
+  close_leak()
 }

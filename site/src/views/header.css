@@ -10,6 +10,7 @@ header {
 
 h1 { margin: 0; font-size: 16px; white-space: nowrap; }
 mark { padding: 3px 7px; border-radius: 2px; background: #fff; color: #000; }
+.sample { display: grid; }
 .tools { display: flex; align-items: center; gap: 4px; margin-left: auto; }
 
 @media (width < 900px) {

@@ -1,11 +1,15 @@
 // The bar along the top of the page.
-import icons
+import icons { Icon }
+import widgets/menus
+import ../samples/samples { Sample }
 import ../state/editor
+import ../state/selection
 import ./controls { IconButton }
 
 pub view Header() {
   <header>
     <h1><span class="long">"Screen Recording "</span><mark>"Cover Ups"</mark></h1>
+    <RecordingMenu/>
     <div class="tools">
       <IconButton
         icon={icons.undo_2}
@@ -21,4 +25,23 @@ pub view Header() {
       />
     </div>
   </header>
+}
+
+view RecordingMenu() {
+  <menus.Menu class="chooser" aria-label="Choose a recording">
+    view label() {
+      {editor.recording.title} <Icon name={icons.chevron_down}/>
+    }
+    for sample in Sample.all {
+      <menus.RadioItem
+        aria-label={sample.title}
+        checked={sample == editor.sample}
+        on.click={selection.open_sample(sample)}
+      >
+        <span class="sample">{sample.title}<small class="muted">{sample.summary}</small></span>
+      </menus.RadioItem>
+    }
+    <hr/>
+    <menus.MenuItem on.click={editor.start_over()}>"Start this recording over"</menus.MenuItem>
+  </menus.Menu>
 }

@@ -1,0 +1,50 @@
+import test_tabs { open_tab }
+import ../page { choose, listed_leaks, verdict }
+
+with test_tabs
+
+test "each recording keeps its own work, through a reload too" {
+  tab = open_tab("/")
+  tab.click("Fix all")
+  choose(tab, "Banning a spammer")
+  expect tab.is_disabled("Undo")
+  tab.reload()
+  expect verdict(tab).ends_with("0 of 4 fields safe on all 240 frames")
+  expect listed_leaks(tab).has("Last IP frame 200 1 frame")
+  choose(tab, "Refunding an order")
+  expect verdict(tab).starts_with("Every private field is safe")
+}
+
+test "starting over can be undone" {
+  tab = open_tab("/")
+  tab.click("Fix all")
+  choose(tab, "Start this recording over")
+  expect listed_leaks(tab).size == 5
+  tab.click("Undo")
+  expect listed_leaks(tab).is_empty()
+}
+
+test "two tabs build on each other's work, and neither can undo the other's" {
+  (one, other) = (open_tab("/"), open_tab("/"))
+  other.click("Card, frame 240")
+  one.click("Accept: Stretch Email mask")
+  other.click("Accept: Stretch Card mask 2")
+  expect listed_leaks(one).size == 3 and listed_leaks(one) == listed_leaks(other)
+  expect one.is_disabled("Undo")
+}
+
+test "the work goes on when the browser can't save it" {
+  tab = open_tab("/")
+  tab.set_storage_full(true)
+  tab.click("Fix all")
+  expect listed_leaks(tab).is_empty()
+}
+
+test "damaged work is set aside" {
+  tab = open_tab("/")
+  tab.click("Fix all")
+  saved = tab.stored(:local, "work") else panic("it was saved")
+  tab.store(:local, "work", saved.replace(`"frame":85`, `"frame":1`))
+  tab.reload()
+  expect listed_leaks(tab).size == 5
+}
