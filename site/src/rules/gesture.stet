@@ -50,8 +50,8 @@ pub fn mask_gesture(masks: [Mask], selected: Mask?, frame: Int, pixel: Pixel) ->
     if corner is not none or box.has(pixel) { return :pull_mask(mask.id, corner else :body) }
   }
 
-  under = masks.last_where(mask => mask.span.has(frame) and mask.box_at(frame).has(pixel))
-  if under is some(mask) { :pull_mask(mask.id, :body) } else { :draw_mask }
+  under = masks.find_last_where(mask => mask.span.has(frame) and mask.box_at(frame).has(pixel))
+  if under is some(at) { :pull_mask(masks[at].id, :body) } else { :draw_mask }
 }
 
 pub fn Gesture.apply(self, edit project: Project, frame: Frame, from: Pixel, to: Pixel) {

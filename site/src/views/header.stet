@@ -5,8 +5,11 @@ import ../samples/samples { Sample }
 import ../state/editor
 import ../state/selection
 import ./controls { IconButton }
+import ./export_dialog { ExportDialog }
 
 pub view Header() {
+  var is_exporting = false
+
   <header>
     <h1><span class="long">"Screen Recording "</span><mark>"Cover Ups"</mark></h1>
     <RecordingMenu/>
@@ -23,8 +26,12 @@ pub view Header() {
         disabled={not editor.can_redo}
         on.click={editor.redo_step()}
       />
+      <button class="primary" on.click={@is_exporting = true}>
+        <Icon name={icons.download}/>"Export"
+      </button>
     </div>
   </header>
+  if @is_exporting { <ExportDialog on.close={@is_exporting = false}/> }
 }
 
 view RecordingMenu() {

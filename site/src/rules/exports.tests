@@ -1,0 +1,37 @@
+import ./scenes { frames, pin_box, recording_of, still_mask, window_at }
+
+fn example() -> Project {
+  var mask = Mask { ..still_mask(pin_box, frames(1, 11)), name: `The "PIN", hidden` }
+  mask.path.set(5, pin_box)
+  mask.path.set(7, pin_box.padded(2))
+  Project { recording: recording_of([window_at(0, 0)]), masks: [mask] }
+}
+
+test "CSV has a row for each box" {
+  expect Format.csv.write(example()).lines() == [
+    "mask,first_frame,last_frame,x,y,width,height",
+    `"The ""PIN"", hidden",1,5,112,44,48,24`,
+    `"The ""PIN"", hidden",6,6,111,43,50,26`,
+    `"The ""PIN"", hidden",7,11,110,42,52,28`,
+  ]
+}
+
+test "the FFmpeg filter draws each box on its frames" {
+  expect Format.ffmpeg.write(example()).lines() == [
+    "drawbox=x=112:y=44:w=48:h=24:c=black:t=fill:enable='between(n,1,5)',",
+    "drawbox=x=111:y=43:w=50:h=26:c=black:t=fill:enable='between(n,6,6)',",
+    "drawbox=x=110:y=42:w=52:h=28:c=black:t=fill:enable='between(n,7,11)'",
+  ]
+  expect Format.ffmpeg.write(Project { ..example(), masks: [] }) == "null\n"
+}
+
+test "JSON has the ranges, keyframes and leaks, but no private value" {
+  text = Format.json.write(example())
+  read_back = json.decode<Report>(text)
+  (mask, last_box) = (read_back.masks[0], Place { x: 110, y: 42, width: 52, height: 28 })
+  expect read_back.leaks == [LeakEntry { field: "PIN", frames: frames(0, 0) }]
+  expect mask.frames == frames(1, 11)
+  expect mask.keyframes.last() == KeyframeEntry { frame: 7, box: last_box }
+  expect mask.holds.last() == HoldEntry { frames: frames(7, 11), box: last_box }
+  expect text.contains(`"width": 960`) and not text.contains("1234")
+}
