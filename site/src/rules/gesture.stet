@@ -1,6 +1,7 @@
 // What dragging on the stage does to a project.
 import ./mask { Mask }
 import ./project { Project }
+import ./recording { MockWindow, Pose }
 import ./rect { Pixel, Rect }
 import ./span { Frame }
 
@@ -33,12 +34,20 @@ fn Grip.pull(self, box: Rect, across: Int, down: Int) -> Rect {
   pulled
 }
 
-pub type Gesture = draw_mask | pull_mask(id: Int, grip: Grip)
+pub type Gesture =
+  | draw_mask
+  | pull_mask(id: Int, grip: Grip)
+  | move_window(id: Int)
+  | scroll_window(id: Int)
+  | miss
 
 pub fn Gesture.cursor(self) -> Literal {
   match self {
     :draw_mask => "crosshair"
     :pull_mask(_, grip) => grip.cursor
+    :move_window(_) => "move"
+    :scroll_window(_) => "ns-resize"
+    :miss => "default"
   }
 }
 
@@ -54,6 +63,21 @@ pub fn mask_gesture(masks: [Mask], selected: Mask?, frame: Int, pixel: Pixel) ->
   if under is some(at) { :pull_mask(masks[at].id, :body) } else { :draw_mask }
 }
 
+const scroll_bar_width = 18
+
+pub fn window_gesture(windows: [MockWindow], frame: Int, pixel: Pixel) -> Gesture {
+  for window in reverse windows {
+    pose = window.pose_at(frame)
+    if not (window.span.has(frame) and window.outline(pose).has(pixel)) { continue }
+    viewport = window.viewport(pose)
+    scroll_bar = Rect { ..viewport, left: viewport.right - scroll_bar_width }
+    is_scroll = window.max_scroll() > 0 and scroll_bar.has(pixel)
+    return if is_scroll { :scroll_window(window.id) } else { :move_window(window.id) }
+  }
+
+  :miss
+}
+
 pub fn Gesture.apply(self, edit project: Project, frame: Frame, from: Pixel, to: Pixel) {
   (across, down) = (to.x - from.x, to.y - from.y)
   match self {
@@ -64,5 +88,18 @@ pub fn Gesture.apply(self, edit project: Project, frame: Frame, from: Pixel, to:
     :pull_mask(id, grip) => project.change_mask(id, mask => {
       mask.path.set(frame, grip.pull(mask.box_at(frame), across, down))
     })
+    :move_window(id) => project.change_window(id, window => {
+      pose = window.pose_at(frame)
+      window.path.set(frame, Pose { ..pose, x: pose.x + across, y: pose.y + down })
+    })
+    :scroll_window(id) => project.change_window(id, window => pull_thumb(edit window, frame, down))
+    :miss => {}
   }
+}
+
+fn pull_thumb(edit window: MockWindow, frame: Frame, down: Int) {
+  pose = window.pose_at(frame)
+  (height, most) = (window.viewport(pose).height(), window.max_scroll())
+  scroll = pose.scroll + down * (height + most) / height
+  window.path.set(frame, Pose { ..pose, scroll: scroll.clamp(0, most) })
 }

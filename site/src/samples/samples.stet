@@ -12,6 +12,7 @@ pub table Sample | title: Str            | summary: Str {
   refund         | "Refunding an order"  | "Masked by hand, and almost right"
   api_key        | "Rotating an API key" | "A terminal that jumps, with no masks yet"
   spammer        | "Banning a spammer"   | "A list that scrolls as it's dragged, with no masks yet"
+  blank          | "Your own recording"  | "An empty desktop to put windows on"
 }
 
 pub Sample is Json
@@ -21,6 +22,7 @@ pub fn Sample.project(self) -> Project {
     :refund => (300, refund_windows())
     :api_key => (240, api_key_windows())
     :spammer => (240, spammer_windows())
+    :blank => (300, List<MockWindow>())
   }
 
   recording = Recording { title: @title, frames, windows }
@@ -105,6 +107,9 @@ fn spammer_windows() -> List<MockWindow> {
   [
     App.members.window(1, span(0, 239), path(moves)),
     App.notice.window(2, span(170, 199), path([(170, 310, 266, 0)])),
-    App.notice.window(3, span(201, 239), path([(201, 310, 250, 0)])),
+    MockWindow {
+      ..App.notice.window(3, span(201, 239), path([(201, 310, 250, 0)])),
+      title: "Notice 2",
+    },
   ]
 }

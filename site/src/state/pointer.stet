@@ -1,5 +1,5 @@
 // Follows the pointer on the stage.
-import ../rules/gesture { Gesture, mask_gesture }
+import ../rules/gesture { Gesture, mask_gesture, window_gesture }
 import ../rules/recording { screen }
 import ../rules/rect { Pixel }
 import ../rules/span { Frame }
@@ -20,7 +20,11 @@ var hovered = Pixel { x: 0, y: 0 }
 pub live gesture: Gesture = @press?.gesture else gesture_at(@hovered)
 
 fn gesture_at(pixel: Pixel) -> Gesture {
-  mask_gesture(editor.masks, selection.mask, playhead.frame, pixel)
+  if selection.panel == :recording {
+    window_gesture(editor.recording.windows, playhead.frame, pixel)
+  } else {
+    mask_gesture(editor.masks, selection.mask, playhead.frame, pixel)
+  }
 }
 
 fn pixel_under(event: PointerEvent) -> Pixel {
@@ -38,6 +42,8 @@ pub fn down(event: PointerEvent) {
   match begun {
     :draw_mask => selection.choose_mask(none)
     :pull_mask(id, _) => selection.choose_mask(id)
+    :move_window(id) | :scroll_window(id) => selection.choose_window(id)
+    :miss => selection.choose_window(none)
   }
 
   playhead.pause()

@@ -1,6 +1,7 @@
 // What the moderator is looking at.
 import ../rules/audit { Leak, peak }
 import ../rules/mask { Mask }
+import ../rules/recording { MockWindow }
 import ../samples/samples { Sample }
 import ./editor
 import ./playhead
@@ -8,10 +9,12 @@ import ./playhead
 pub table Panel | title: Str {
   leaks         | "Leaks"
   masks         | "Masks"
+  recording     | "Recording"
 }
 
 pub var panel = Panel.leaks
 var mask_id: Int? = none
+var window_id: Int? = none
 var chosen_leak: Leak? = editor.leaks.last_where(leak => leak.span.has(playhead.frame))
 
 // A leak stops being open once an edit has closed it or changed its frames.
@@ -22,6 +25,12 @@ pub live leak: Leak? = if @panel == :leaks {
 }
 
 pub live mask: Mask? = if @panel == :masks { editor.project.mask(@mask_id) } else { none }
+
+pub live window: MockWindow? = if @panel == :recording {
+  editor.project.window(@window_id)
+} else {
+  none
+}
 
 pub fn open_leak(chosen: Leak) {
   @panel = :leaks
@@ -38,9 +47,13 @@ pub fn choose_mask(id: Int?) {
   if id is not none { @panel = :masks }
 }
 
+pub fn choose_window(id: Int?) { @window_id = id }
+
 pub fn open_sample(sample: Sample) {
   editor.open(sample)
   playhead.seek(0)
   choose_mask(none)
+  choose_window(none)
   close_leak()
+  @panel = if editor.recording.windows.is_empty() { :recording } else { :leaks }
 }

@@ -1,7 +1,7 @@
 aside { display: flex; flex-direction: column; grid-area: 2 / 2; border-left: 1px solid var(--border); }
 
 .verdict {
-  --tone: var(--leak);
+  --tone: var(--muted-foreground);
   display: flex;
   align-items: center;
   gap: 12px;
@@ -9,6 +9,7 @@ aside { display: flex; flex-direction: column; grid-area: 2 / 2; border-left: 1p
   background: color-mix(in srgb, var(--tone) 13%, transparent);
 }
 
+.verdict.leaking { --tone: var(--leak); }
 .verdict.safe { --tone: var(--safe); }
 .verdict :global(svg) { width: 32px; height: 32px; color: var(--tone); }
 .verdict h2 { margin: 0; font-size: 18px; }

@@ -5,6 +5,7 @@ import ../state/editor
 import ../state/selection { Panel }
 import ./leaks_panel { LeaksPanel }
 import ./masks_panel { MasksPanel }
+import ./recording_panel { RecordingPanel }
 
 pub view Sidebar() {
   <aside>
@@ -23,6 +24,7 @@ pub view Sidebar() {
       match selection.panel {
         :leaks => <LeaksPanel/>
         :masks => <MasksPanel/>
+        :recording => <RecordingPanel/>
       }
     </tabs.Panel>
   </aside>
@@ -33,7 +35,7 @@ view Verdict() {
   safe = editor.verdicts.count(verdict => verdict.is_safe())
   is_safe = fields > 0 and safe == fields
 
-  <div class="verdict" class.safe={is_safe} role="status">
+  <div class="verdict" class.safe={is_safe} class.leaking={safe < fields} role="status">
     <Icon name={if is_safe { icons.shield_check } else { icons.shield_alert }}/>
     <div>
       <h2>

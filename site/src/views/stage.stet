@@ -32,6 +32,13 @@ pub view Stage() {
       />
       if @is_x_ray { <ProposedBox frame={playhead.frame}/> }
       if selection.mask is some(mask) { <Handles mask={mask}/> }
+      if selection.window is some(window) {
+        <Box
+          class="outline"
+          class.off={not window.span.has(playhead.frame)}
+          box={window.outline(window.pose_at(playhead.frame))}
+        />
+      }
     </svg>
   </section>
 }

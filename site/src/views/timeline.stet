@@ -2,7 +2,7 @@
 import icons { Icon }
 import ../rules/audit { Leak, Verdict, judge }
 import ../rules/mask { Mask }
-import ../rules/recording { Field }
+import ../rules/recording { Field, MockWindow }
 import ../rules/retime { Retime }
 import ../rules/span { frames_a_second }
 import ../state/editor
@@ -22,7 +22,11 @@ pub view Timeline() {
       }
     </div>
     <div class="group">
-      for mask in editor.masks { <MaskLane mask={mask}/> }
+      if selection.panel == :recording {
+        for window in editor.recording.windows.reversed() { <WindowLane window={window}/> }
+      } else {
+        for mask in editor.masks { <MaskLane mask={mask}/> }
+      }
     </div>
   </section>
 }
@@ -112,6 +116,24 @@ view MaskLane(mask: Mask) {
     frames={mask.path.frames()}
     is_selected={selection.mask?.id == mask.id}
     on.pick={selection.choose_mask(mask.id)}
+    on.retime={retime(value)}
+  />
+}
+
+view WindowLane(window: MockWindow) {
+  fn retime(change: Retime) {
+    editor.drag(
+      project => project.change_window(window.id, it => change.apply(edit it.span, edit it.path))
+    )
+  }
+
+  <ClipLane
+    title={window.title}
+    icon={icons.app_window}
+    span={window.span}
+    frames={window.path.frames()}
+    is_selected={selection.window?.id == window.id}
+    on.pick={selection.choose_window(window.id)}
     on.retime={retime(value)}
   />
 }

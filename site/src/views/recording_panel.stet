@@ -1,0 +1,122 @@
+// Builds the mock recording: its windows, their motion and their private fields.
+import icons { Icon }
+import extra/sortable { Sortable }
+import widgets/menus
+import ../rules/recording { MockWindow, Pose, screen }
+import ../samples/apps { App }
+import ../state/editor
+import ../state/playhead
+import ../state/selection
+import ../state/windows
+import ./controls { IconButton, Keyframes, NumberField, SpanFields }
+
+pub view RecordingPanel() {
+  <div class="intro">
+    <p class="muted">
+      "Drag a window or its scroll bar to set a keyframe. The front one is listed first."
+    </p>
+    <menus.Menu>
+      view label() { <Icon name={icons.plus}/> "Add window" }
+      for app in App.all {
+        <menus.MenuItem on.click={windows.add(app)}>{app.title}</menus.MenuItem>
+      }
+    </menus.Menu>
+  </div>
+  <Sortable
+    class="windows"
+    label="Windows"
+    items={editor.recording.windows.reversed()}
+    id={window => window.id}
+    name={window => window.title}
+    on.move={windows.restack(value)}
+  >
+    view row(window) {
+      <WindowButton window={window} is_open={selection.window?.id == window.id}/>
+    }
+  </Sortable>
+  if selection.window is some(window) {
+    <WindowDetail key={window.id} window={window} frame={playhead.frame}/>
+  }
+}
+
+view WindowButton(window: MockWindow, is_open: Bool) {
+  <button
+    class="plain summary"
+    aria-label="Edit {window.title}"
+    aria-expanded={is_open}
+    on.click={selection.choose_window(if is_open { none } else { window.id })}
+  >
+    <strong>{window.title}</strong>
+    <span class="muted">" {window.rows.count(row => row.is_private)} private"</span>
+  </button>
+}
+
+view WindowDetail(window: MockWindow, frame: Int) {
+  pose = window.pose_at(frame)
+
+  <section class="detail" aria-label={window.title}>
+    <div class="row">
+      <h3>{window.title}</h3>
+      <IconButton
+        class="end"
+        icon={icons.trash_2}
+        label="Delete window"
+        on.click={windows.delete()}
+      />
+    </div>
+    <SpanFields span={window.span} on.set={windows.change(it => it.span = value)}/>
+    <h3>"On frame {frame}"</h3>
+    if not window.span.has(frame) { <p class="warning">"The window is closed on this frame."</p> }
+    <PoseFields key={frame} pose={pose} max_scroll={window.max_scroll()}/>
+    <Keyframes
+      frames={window.path.frames()}
+      on.toggle={windows.change(it => it.path.toggle(frame, pose))}
+    />
+    <h3>"Private fields"</h3>
+    <PrivateFields window={window}/>
+  </section>
+}
+
+view PoseFields(pose: Pose, max_scroll: Int) {
+  (across, down) = (screen.width(), screen.height())
+
+  <div class="fields">
+    <NumberField
+      label="X"
+      number={pose.x}
+      least={-across}
+      most={across}
+      on.set={windows.place(Pose { ..pose, x: value })}
+    />
+    <NumberField
+      label="Y"
+      number={pose.y}
+      least={-down}
+      most={down}
+      on.set={windows.place(Pose { ..pose, y: value })}
+    />
+    <NumberField
+      label="Scroll"
+      number={pose.scroll}
+      least={0}
+      most={max_scroll}
+      on.set={windows.place(Pose { ..pose, scroll: value })}
+    />
+  </div>
+}
+
+view PrivateFields(window: MockWindow) {
+  for at, row in window.rows key at {
+    if row.value.is_empty() { continue }
+    <label class="private">
+      <input
+        type="checkbox"
+        aria-label="{row.label}: {row.value}"
+        checked={row.is_private}
+        on.change={windows.change(it => it.rows[at].is_private = checked)}
+      />
+      <span>{row.label}</span>
+      <span class="muted">{row.value}</span>
+    </label>
+  }
+}

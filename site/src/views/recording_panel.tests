@@ -1,0 +1,50 @@
+import test_tabs { BrowserTab, css, open_tab, role }
+import ../page { choose, drag, drawn_box, enter, listed_leaks, seek, verdict }
+
+with test_tabs
+
+fn leaks_of(tab: BrowserTab, field: Str) -> List<Text> {
+  tab.click(role(:tab, "Leaks"))
+  found = listed_leaks(tab).filter(leak => leak.starts_with(field))
+  tab.click(role(:tab, "Recording"))
+  found
+}
+
+test "a recording is built from an empty desktop, which isn't called safe" {
+  tab = open_tab("/")
+  choose(tab, "Your own recording")
+  expect verdict(tab).starts_with("No private fields")
+  tab.click("Add window")
+  tab.click("Live chat")
+  tab.click("Country: United States")
+  tab.click("Phone: +1 202 555 0147")
+  enter(tab, "First frame", "10")
+  expect leaks_of(tab, "")
+    == ["Country frames 10–299 290 frames", "Address frames 10–299 290 frames"]
+  tab.click("Delete window")
+  expect verdict(tab).starts_with("No private fields")
+}
+
+test "a window that's sent to the back stops hiding a field" {
+  tab = open_tab("/")
+  expect leaks_of(tab, "Card") == ["Card frame 240 1 frame"]
+  tab.drag("Edit Notice", "Edit Help desk")
+  expect tab.texts(css(".windows .summary"))
+    == ["Live chat 2 private", "Help desk 3 private", "Notice 0 private"]
+  expect leaks_of(tab, "Card") == ["Card frames 200–240 41 frames"]
+}
+
+test "a window and its scroll bar are dragged on the stage" {
+  tab = open_tab("/")
+  tab.click(role(:tab, "Recording"))
+  seek(tab, 0)
+  drag(tab, (200, 70), (180, 100))
+  expect drawn_box(tab, ".outline") == "28 86 470 400"
+
+  // The bar is 368 pixels long, for 516 pixels of rows.
+  drag(tab, (491, 200), (491, 292))
+  expect tab.value("Scroll") == "129"
+  drag(tab, (491, 200), (491, 500))
+  expect tab.value("Scroll") == "148"
+  expect tab.count(css("[aria-label='Lane of Help desk'] .diamond")) == 3
+}
