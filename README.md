@@ -22,6 +22,8 @@ been tried only in Chromium.
 - **X-ray** sees through the masks, and **As posted** shows what a viewer would see.
 - **Export** writes the masks with their frame ranges, as JSON, CSV or an FFmpeg filter.
 
+Press `?` for the keyboard shortcuts.
+
 ## The rules
 
 1. A field is called safe only if every visible pixel of it is covered on every frame.

@@ -1,5 +1,6 @@
 import widgets/toasts
 import widgets/tooltips
+import ./state/keys
 import ./views/header { Header }
 import ./views/sidebar { Sidebar }
 import ./views/stage { Stage }
@@ -7,7 +8,7 @@ import ./views/timeline { Timeline }
 import ./views/transport { Transport }
 
 view Page() {
-  <div class="app dark">
+  <div class="app dark" on.keydown={keys.press(event)}>
     <Header/>
     <main>
       <Stage/>

@@ -29,3 +29,15 @@ test "playback runs at 30 frames a second, stops at the end and starts over" {
   tab.click("Previous frame")
   expect tab.is_visible("Frame 0") and tab.is_visible("Play")
 }
+
+test "the page fits a phone" {
+  tab = open_tab("/")
+  tab.resize(390, 800)
+  tab.click("Select Email mask")
+  expect not tab.overflows_horizontally(css("html"))
+}
+
+test "random use doesn't break the page" {
+  set_time_limit(120s)
+  open_tab("/").run_random_steps(120)
+}

@@ -38,6 +38,12 @@ pub fn open_leak(chosen: Leak) {
   playhead.seek(peak(editor.recording, editor.masks, chosen).frame)
 }
 
+pub fn open_next_leak() {
+  if editor.leaks.is_empty() { return }
+  next = editor.leaks.find_where(found => found == @leak).map(at => at + 1) else 0
+  open_leak(editor.leaks[next % editor.leaks.size])
+}
+
 pub fn close_leak() { @chosen_leak = none }
 
 pub fn show_panel(chosen: Panel) { @panel = chosen }

@@ -3,9 +3,11 @@ import icons { Icon }
 import widgets/menus
 import ../samples/samples { Sample }
 import ../state/editor
+import ../state/keys
 import ../state/selection
 import ./controls { IconButton }
 import ./export_dialog { ExportDialog }
+import ./help_dialog { HelpDialog }
 
 pub view Header() {
   var is_exporting = false
@@ -26,11 +28,13 @@ pub view Header() {
         disabled={not editor.can_redo}
         on.click={editor.redo_step()}
       />
+      <IconButton icon={icons.circle_question_mark} label="Help" on.click={keys.show_help(true)}/>
       <button class="primary" on.click={@is_exporting = true}>
         <Icon name={icons.download}/>"Export"
       </button>
     </div>
   </header>
+  if keys.shows_help { <HelpDialog on.close={keys.show_help(false)}/> }
   if @is_exporting { <ExportDialog on.close={@is_exporting = false}/> }
 }
 

@@ -1,0 +1,44 @@
+import test_tabs { css, open_tab, role }
+import ../page { pull, verdict }
+
+with test_tabs
+
+test "keys step through the frames and the leaks" {
+  tab = open_tab("/")
+  for key in ["right", "shift+right", "left", "left"] { tab.press(key) }
+  expect tab.is_visible("Frame 59")
+  tab.press("n")
+  expect tab.texts(css(".open .summary")) == ["Email frames 66–83 18 frames"]
+  for _ in 0..3 { tab.press("n") }
+  expect tab.texts(css(".open .summary")) == ["Address frames 20–299 280 frames"]
+  tab.press("?")
+  expect tab.is_visible(role(:dialog))
+}
+
+test "keys are left to a field that's being typed in, and to the tabs" {
+  tab = open_tab("/")
+  tab.press("m")
+  tab.press_in(role(:field, "Name"), "delete")
+  expect tab.count(css(".masks > li")) == 6
+  tab.press_in(role(:tab, "Masks"), "right")
+  expect tab.is_visible("Frame 50") and tab.is_visible("Add window")
+}
+
+test "Escape calls off a drag, even if the pointer moves on" {
+  tab = open_tab("/")
+  pull(tab, (200, 275), (300, 275))
+  tab.press("escape")
+  tab.point_at(css("#screen"), 320.0, 275.0)
+  tab.pointer_up()
+  expect verdict(tab).starts_with("5 leaks") and tab.is_disabled("Undo")
+}
+
+test "a mask that's deleted or undone in the middle of a drag stays gone" {
+  tab = open_tab("/")
+  tab.press("m")
+  pull(tab, (480, 270), (520, 300))
+  tab.press(each("delete", "ctrl+z"))
+  tab.point_at(css("#screen"), 540.0, 300.0)
+  tab.pointer_up()
+  expect tab.count(css(".masks > li")) == 5
+}
