@@ -59,12 +59,12 @@ pub fn accept(edit masks: List<Mask>, fix: Fix) -> ignorable Bool {
   true
 }
 
-// How many more pixels the fix hides, added up over all of its frames.
+// How many more pixels the fix hides, on the frame where it adds the most.
 pub fn Fix.cost(self, masks: [Mask]) -> Int {
   var pixels = 0
   for frame in @mask.span.first..=@mask.span.last {
     box = @mask.box_at(frame).overlap(screen)
-    pixels += region.area(region.without(box, mask_boxes(masks, frame)))
+    pixels = max(pixels, region.area(region.without(box, mask_boxes(masks, frame))))
   }
 
   pixels

@@ -31,6 +31,12 @@ test "a leak of one frame is closed by starting its mask sooner" {
   expect verdict(tab) == "4 leaks: 2 of 5 fields safe on all 300 frames"
 }
 
+test "a mask that would swell, even briefly, is the second choice" {
+  tab = open_tab("/")
+  tab.click("Phone, frames 134–299")
+  expect tab.texts(css(".proposals strong")) == ["Follow it with a new mask", "Stretch Phone mask"]
+}
+
 test "Fix all closes every leak, as one step" {
   tab = open_tab("/")
   tab.click("Fix all")
