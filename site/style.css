@@ -28,11 +28,30 @@
 .intro { display: flex; align-items: center; gap: 16px; }
 .intro p { flex: 1; margin: 0; }
 
-.cards { --tone: var(--mask); display: flex; flex-direction: column; gap: 6px; margin: 0; padding: 0; list-style: none; outline: none; }
+.cards {
+  --tone: var(--mask);
+  display: flex;
+  flex-direction: column;
+  gap: 6px;
+  margin: 0;
+  padding: 0;
+  list-style: none;
+  outline: none;
+}
+
 .cards > li { border: 1px solid var(--border); border-radius: 8px; background: var(--card); }
 .cards > .open { border-color: color-mix(in srgb, var(--tone) 55%, transparent); }
 
-.summary { display: flex; align-items: center; gap: 8px; width: 100%; padding: 9px 12px; border-radius: 8px; overflow-wrap: anywhere; }
+.summary {
+  display: flex;
+  align-items: center;
+  gap: 8px;
+  width: 100%;
+  padding: 9px 12px;
+  border-radius: 8px;
+  overflow-wrap: anywhere;
+}
+
 .summary > :last-child { flex: none; margin-left: auto; }
 
 .detail { display: grid; gap: 10px; padding: 0 12px 12px; }
@@ -40,7 +59,13 @@
 .fields { display: flex; align-items: end; gap: 8px; }
 .fields label { flex: 1; min-width: 0; color: var(--muted-foreground); }
 .fields input { width: 100%; min-width: 0; padding-inline: 8px 2px; color: var(--foreground); }
+.keyframes [aria-pressed="true"] { color: var(--mask); }
 .keyframes { display: flex; flex-wrap: wrap; gap: 4px; }
+
+/* A card that's opened from the stage or the timeline stays in sight, however long the list is. */
+@media (width >= 900px) and (height >= 700px) {
+  .cards > .open { position: sticky; bottom: 0; box-shadow: 0 0 0 6px var(--background); }
+}
 
 @media (width < 900px) {
   .app, .app > main { display: block; height: auto; }

@@ -1,5 +1,14 @@
 .selected { background: color-mix(in srgb, var(--mask) 18%, transparent); }
-.pick { flex: 1; min-height: 0; padding: 0; overflow: hidden; text-overflow: ellipsis; white-space: nowrap; }
+
+.pick {
+  flex: 1;
+  min-height: 0;
+  padding: 0;
+  overflow: hidden;
+  text-overflow: ellipsis;
+  white-space: nowrap;
+}
+
 .clip { background: color-mix(in srgb, var(--mask) 50%, var(--sunken)); }
 
 /* An end is held from outside the bar, where a keyframe on the same frame isn't in the way. */

@@ -10,9 +10,10 @@ header {
 
 h1 { margin: 0; font-size: 16px; white-space: nowrap; }
 mark { padding: 3px 7px; border-radius: 2px; background: #fff; color: #000; }
-.sample { display: grid; }
+.sample { display: grid; padding-block: 6px; }
 .tools { display: flex; align-items: center; gap: 4px; margin-left: auto; }
 
 @media (width < 900px) {
+  header { gap: 6px 8px; padding-inline: 10px; }
   .long { display: none; }
 }

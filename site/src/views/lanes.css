@@ -1,9 +1,36 @@
-.lane { display: grid; grid-template-columns: min(170px, 32%) minmax(0, 1fr); height: 22px; padding-right: 16px; }
-.name { display: flex; align-items: center; gap: 6px; padding: 0 12px; overflow: hidden; white-space: nowrap; }
+.lane {
+  display: grid;
+  grid-template-columns: min(170px, 32%) minmax(0, 1fr);
+  height: 22px;
+  padding-right: 16px;
+}
+
+.name {
+  display: flex;
+  align-items: center;
+  gap: 6px;
+  padding: 0 12px;
+  overflow: hidden;
+  white-space: nowrap;
+}
+
 .track { position: relative; cursor: col-resize; touch-action: pan-y; }
 
-.bar { position: absolute; inset-block: 5px; min-width: 2px; border-radius: 3px; pointer-events: none; }
-.playhead { position: absolute; inset-block: 0; width: 1px; background: #fff; pointer-events: none; }
+.bar {
+  position: absolute;
+  inset-block: 5px;
+  min-width: 2px;
+  border-radius: 3px;
+  pointer-events: none;
+}
+
+.playhead {
+  position: absolute;
+  inset-block: 0;
+  width: 1px;
+  background: #fff;
+  pointer-events: none;
+}
 
 .diamond {
   position: absolute;

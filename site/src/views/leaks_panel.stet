@@ -22,7 +22,9 @@ pub view LeaksPanel() {
     </div>
   } else {
     <div class="intro">
-      <p class="muted">"A fix only adds cover. It never uncovers a pixel."</p>
+      <p class="muted">
+        "Private details show on these frames. A fix adds cover, and never takes any away."
+      </p>
       <button on.click={fixes.accept_all()}><Icon name={icons.wand_sparkles}/>"Fix all"</button>
     </div>
   }

@@ -1,5 +1,13 @@
 .proposals { margin: 0; padding: 0; list-style: none; display: grid; gap: 8px; }
-li { display: flex; align-items: center; gap: 10px; padding-top: 8px; border-top: 1px solid var(--border); }
+
+li {
+  display: flex;
+  align-items: center;
+  gap: 10px;
+  padding-top: 8px;
+  border-top: 1px solid var(--border);
+}
+
 li div { display: grid; flex: 1; overflow-wrap: anywhere; }
 
 .proposed {

@@ -1,4 +1,11 @@
-.summary { padding: 2px 4px; }
+.summary { flex: 1; width: auto; padding: 2px 4px; }
 .summary[aria-expanded="true"] { color: var(--mask); }
-.detail { padding-top: 6px; border: 1px solid color-mix(in srgb, var(--mask) 55%, transparent); border-radius: 8px; background: var(--card); }
+
+.detail {
+  padding-top: 6px;
+  border: 1px solid color-mix(in srgb, var(--mask) 55%, transparent);
+  border-radius: 8px;
+  background: var(--card);
+}
+
 .private { display: grid; grid-template-columns: auto 72px 1fr; align-items: center; gap: 8px; }

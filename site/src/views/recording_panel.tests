@@ -48,3 +48,11 @@ test "a window and its scroll bar are dragged on the stage" {
   expect tab.value("Scroll") == "148"
   expect tab.count(css("[aria-label='Lane of Help desk'] .diamond")) == 3
 }
+
+test "a window's details fit under the list" {
+  tab = open_tab("/")
+  tab.click(role(:tab, "Recording"))
+  tab.click("Edit Help desk")
+  expect not tab.overflows_horizontally(role(:tabpanel))
+  expect not tab.bounding_box("Edit Help desk").overlaps(tab.bounding_box(css(".detail")))
+}

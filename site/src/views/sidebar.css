@@ -1,4 +1,9 @@
-aside { display: flex; flex-direction: column; grid-area: 2 / 2; border-left: 1px solid var(--border); }
+aside {
+  display: flex;
+  flex-direction: column;
+  grid-area: 2 / 2;
+  border-left: 1px solid var(--border);
+}
 
 .verdict {
   --tone: var(--muted-foreground);
@@ -15,4 +20,14 @@ aside { display: flex; flex-direction: column; grid-area: 2 / 2; border-left: 1p
 .verdict h2 { margin: 0; font-size: 18px; }
 .verdict p { margin: 0; opacity: 0.8; }
 
-.panel { display: flex; flex: 1; flex-direction: column; gap: 14px; margin: 0; padding: 14px 16px; overflow-y: auto; }
+.tabs { flex: none; padding-inline: 16px; }
+
+.panel {
+  display: grid;
+  flex: 1;
+  grid: auto-flow max-content / minmax(0, 1fr);
+  gap: 14px;
+  margin: 0;
+  padding: 14px 16px;
+  overflow-y: auto;
+}

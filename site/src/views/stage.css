@@ -15,7 +15,12 @@
 /* The stage finds what's under the pointer itself, so a shape can go while it's being dragged. */
 #screen > :global(*) { pointer-events: none; }
 
-.outline, .route, .handle, .stop { stroke: #6477ff; stroke-width: 2; vector-effect: non-scaling-stroke; }
+.outline, .route, .handle, .stop {
+  stroke: #6477ff;
+  stroke-width: 2;
+  vector-effect: non-scaling-stroke;
+}
+
 .outline, .route { fill: none; }
 .handle, .stop { fill: #fff; }
 .off, .route { stroke-dasharray: 3 4; }

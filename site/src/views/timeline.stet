@@ -25,6 +25,9 @@ pub view Timeline() {
       if selection.panel == :recording {
         for window in editor.recording.windows.reversed() { <WindowLane window={window}/> }
       } else {
+        if editor.masks.is_empty() {
+          <p class="hint muted">"There are no masks yet. Drag on the picture to draw one."</p>
+        }
         for mask in editor.masks { <MaskLane mask={mask}/> }
       }
     </div>

@@ -7,4 +7,16 @@
   border-block: 1px solid var(--border);
 }
 
-.clock { display: flex; flex: 1; gap: 10px; margin: 0 8px; font-variant-numeric: tabular-nums; white-space: nowrap; }
+.clock {
+  display: flex;
+  flex: 1;
+  gap: 10px;
+  margin: 0 8px;
+  font-variant-numeric: tabular-nums;
+  white-space: nowrap;
+}
+
+@media (width < 480px) {
+  .transport { gap: 0; padding-inline: 8px; }
+  .clock .muted { display: none; }
+}
