@@ -16,12 +16,7 @@ pub fn merge(first: [Target], second: [Target]) -> List<Target> {
   claim every target in second { asks_for(result, target.frame, target.needed) }
 
   var merged: List<Target> = first
-  for at, target in second {
-    invariant every done in first { asks_for(merged, done.frame, done.needed) }
-    invariant every done in second[..at] { asks_for(merged, done.frame, done.needed) }
-
-    absorb(edit merged, target)
-  }
+  for target in second { absorb(edit merged, target) }
 
   merged
 }

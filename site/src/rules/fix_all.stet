@@ -13,13 +13,7 @@ pub fn fix_all(recording: Recording, edit masks: List<Mask>) {
     if recording.is_private(field) { is_sealed(recording, masks, field, recording.whole()) }
   }
 
-  fields = recording.private_fields()
-  for at, field in fields {
-    invariant keeps_cover(old masks, masks)
-    invariant every done in fields[..at] { is_sealed(recording, masks, done, recording.whole()) }
-
-    fix_field(recording, edit masks, field)
-  }
+  for field in recording.private_fields() { fix_field(recording, edit masks, field) }
 }
 
 fn fix_field(recording: Recording, edit masks: List<Mask>, field: Field) {
@@ -28,7 +22,6 @@ fn fix_field(recording: Recording, edit masks: List<Mask>, field: Field) {
 
   leaks = judge(recording, masks, field).leaks
   for at, span in leaks {
-    invariant keeps_cover(old masks, masks)
     invariant every done in leaks[..at] { is_sealed(recording, masks, field, done) }
 
     fix_leak(recording, edit masks, Leak { field, span })

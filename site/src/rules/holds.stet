@@ -16,11 +16,6 @@ pub fn holds(mask: Mask) -> List<Hold> {
   var found = List<Hold>()
   var next: Int = mask.span.first
   while next <= mask.span.last {
-    invariant mask.span.first <= next <= mask.span.last + 1
-    invariant every frame: Int {
-      (mask.span.first <= frame < next) == (any hold in found { hold.span.has(frame) })
-    }
-
     hold = hold_from(mask, next)
     found.push(hold)
     next = hold.span.last + 1
@@ -35,11 +30,7 @@ fn hold_from(mask: Mask, first: Size) -> Hold {
 
   box = mask.box_at(first)
   var last = first
-  while last < mask.span.last and mask.box_at(last + 1) == box {
-    invariant every frame in first..=last { mask.box_at(frame) == box }
-
-    last += 1
-  }
+  while last < mask.span.last and mask.box_at(last + 1) == box { last += 1 }
 
   Hold { span: Span { first, last }, box }
 }

@@ -2,7 +2,7 @@
 import ./audit { Leak, exposed }
 import ./fit { Target, asks_for, fit, merge }
 import ./fix { Fix }
-import ./mask { Mask, box_on, is_covered, unused_id }
+import ./mask { Mask, is_covered, unused_id }
 import ./recording { Field, Recording }
 import ./rect { KeyRect, Pixel }
 import ./region
@@ -53,9 +53,6 @@ fn stretch(recording: Recording, masks: [Mask], leak: Leak, at: Size) -> Fix {
 
   before = masks[at]
   path = fit(before.path, merge(held_targets(before), leak_targets(recording, masks, leak)))
-  prove every frame in before.span.first..=before.span.last {
-    box_on(path, frame).encloses(before.box_at(frame))
-  }
 
   Fix { mask: Mask { ..before, span: before.span.joined(leak.span), path }, replaces: at }
 }

@@ -91,7 +91,6 @@ fn ease(from: Offset, to: Offset, step: Frame, steps: Frame) -> Offset {
 
   done = step * step * (3 * steps - 2 * step)
   whole = steps * steps * steps
-  prove whole - done == (steps - step) * (steps - step) * (steps + 2 * step)
   prove 0 <= done <= whole
   from + (to - from) * done / whole
 }

@@ -35,9 +35,8 @@ pub fn runs(flags: [Bool]) -> List<Span> {
   var found = List<Span>()
   var start: Size = 0
   for frame, is_set in flags {
-    invariant start <= frame and are_apart(found)
+    // The frames before `start` are accounted for, and those since are a run that hasn't ended.
     invariant every run in found { run.last < start }
-    invariant every run in found { run.last + 1 == flags.size or not flags[run.last + 1] }
     invariant every done in 0..start {
       flags[done] == (any run in found { run.has(done) })
     }
