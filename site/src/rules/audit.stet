@@ -27,6 +27,7 @@ pub fn judge_all(recording: Recording, masks: [Mask]) -> List<Verdict> {
   }
 
   claim every verdict in result { verdict == judge(recording, masks, verdict.field) }
+  claim are_tidy(result)
 
   recording.private_fields().map(field => judge(recording, masks, field))
 }
@@ -97,9 +98,66 @@ fn outlines(windows: [MockWindow], frame: Int) -> List<Rect> {
 
 // The leaks of all the fields, in the order that they begin.
 pub fn leaks_in_order(verdicts: [Verdict]) -> List<Leak> {
-  leaks =
-    verdicts.flat_map(verdict => verdict.leaks.map(span => Leak { field: verdict.field, span }))
+  claim every leak: Leak { result.has(leak) == is_listed(verdicts, leak) }
+  claim every i in 1..result.size { result[i - 1].span.first <= result[i].span.first }
+  claim if are_tidy(verdicts) { are_separate(result) }
+
+  var leaks = List<Leak>()
+  for at, verdict in verdicts {
+    invariant every leak: Leak { leaks.has(leak) == is_listed(verdicts[..at], leak) }
+    invariant if are_tidy(verdicts) { are_separate(leaks) }
+
+    leaks.append(verdict.leaks.map(span => Leak { field: verdict.field, span }))
+  }
+
   leaks.sorted_by(leak => leak.span.first)
+}
+
+spec fn is_listed(verdicts: [Verdict], leak: Leak) -> Bool {
+  any verdict in verdicts { verdict.field == leak.field and verdict.leaks.has(leak.span) }
+}
+
+// No field has two verdicts, or two leaks that touch.
+spec fn are_tidy(verdicts: [Verdict]) -> Bool {
+  verdicts.all_distinct(verdict => verdict.field)
+    and (every verdict in verdicts { are_apart(verdict.leaks) })
+}
+
+// No leak is listed twice, or in two parts.
+spec fn are_separate(leaks: [Leak]) -> Bool {
+  every i, one in leaks {
+    every j, other in leaks { i == j or one.is_apart_from(other) }
+  }
+}
+
+spec fn Leak.is_apart_from(self, other: Leak) -> Bool {
+  @field != other.field or @span.last + 1 < other.span.first or other.span.last + 1 < @span.first
+}
+
+// The list has just the frames on which a private field shows, with one entry for each run of them.
+pub spec fn are_the_leaks(leaks: [Leak], recording: Recording, masks: [Mask]) -> Bool {
+  is_exact = every field: Field {
+    every frame in 0..recording.frames {
+      (recording.is_private(field) and is_leaking(recording, masks, field, frame))
+        == (any leak in leaks { leak.field == field and leak.span.has(frame) })
+    }
+  }
+
+  is_exact and are_separate(leaks) and (every leak in leaks { leak.span.last < recording.frames })
+}
+
+// This is the list that the page shows, that the JSON gives and that the export's warning counts.
+pub proof fn the_list_is_exact(recording: Recording, masks: [Mask]) {
+  require judge_all(recording, masks) returns _
+  require leaks_in_order(judge_all(recording, masks)) returns _
+  claim are_the_leaks(leaks_in_order(judge_all(recording, masks)), recording, masks)
+
+  verdicts = judge_all(recording, masks)
+  prove every verdict in verdicts {
+    every span in verdict.leaks {
+      leaks_in_order(verdicts).has(Leak { field: verdict.field, span })
+    }
+  }
 }
 
 // The most pixels that show on any one frame of a leak, and the first frame with that many.

@@ -75,3 +75,16 @@ test "the audit agrees with painting each pixel" (scene: Scene, frame: scenes.Fr
   expect region.area(exposed(recording, masks, pin, frame)) == painted
   expect judge(recording, masks, pin).leaks.any(leak => leak.has(frame)) == (painted > 0)
 }
+
+test "the list has each private field's leaks, even where two begin together" {
+  var window = window_at(0, 0)
+  window.rows[1].is_private = true
+  late = MockWindow { ..window_at(400, 0), span: frames(3, 3) }
+  verdicts = judge_all(recording_of([window, late]), [still_mask(pin_box, frames(1, 10))])
+  expect leaks_in_order(verdicts) == [
+    Leak { field: pin, span: frames(0, 0) },
+    Leak { field: Field { window: 0, row: 1 }, span: frames(0, 11) },
+    Leak { field: Field { window: 1, row: 0 }, span: frames(3, 3) },
+    Leak { field: pin, span: frames(11, 11) },
+  ]
+}

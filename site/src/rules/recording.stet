@@ -53,10 +53,17 @@ pub spec fn Recording.is_private(self, field: Field) -> Bool {
 
 pub fn Recording.private_fields(self) -> List<Field> {
   claim every field: Field { result.has(field) == @is_private(field) }
+  claim result.all_distinct(field => field)
 
   var fields = List<Field>()
   for window in 0..@windows.size {
+    invariant every field in fields { field.window < window }
+
     for row in 0..@windows[window].rows.size {
+      invariant every field in fields {
+        field.window < window or (field.window == window and field.row < row)
+      }
+
       if @windows[window].rows[row].is_private { fields.push(Field { window, row }) }
     }
   }

@@ -57,5 +57,7 @@ pub fn runs(flags: [Bool]) -> List<Span> {
 
 // The spans are in order, with at least one frame between each and the next.
 pub spec fn are_apart(spans: [Span]) -> Bool {
-  every i in 1..spans.size { spans[i - 1].last + 1 < spans[i].first }
+  every later in 0..spans.size {
+    every earlier in 0..later { spans[earlier].last + 1 < spans[later].first }
+  }
 }
