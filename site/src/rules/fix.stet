@@ -54,6 +54,14 @@ pub fn accept(edit masks: List<Mask>, fix: Fix) -> ignorable Bool {
   claim result == fix.only_adds_to(old masks)
   claim if result { masks.has(fix.mask) } else { identical(masks, old masks) }
 
+  // It changes or adds that one mask, and no other.
+  claim if result {
+    match fix.replaces {
+      some(at) => identical(masks, (old masks).with_item_at(at, fix.mask))
+      none => identical(masks, old masks + [fix.mask])
+    }
+  }
+
   if not fix.only_adds_to(masks) { return false }
   if fix.replaces is some(at) { masks[at] = fix.mask } else { masks.push(fix.mask) }
   true

@@ -61,7 +61,9 @@ test "each proposal closes its leak, keeps all cover and keeps each keyframe" (s
         expect exposed(recording, after, leak.field, frame).is_empty()
       }
 
+      expect after.size == before.size + Int(fix.replaces is none)
       for at, mask in before {
+        expect at == fix.replaces or after[at] == mask
         expect mask.path.keys.all(key => after[at].path.has_key(key.frame))
       }
     }
