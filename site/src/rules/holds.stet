@@ -1,9 +1,9 @@
 // A mask as a list of still boxes, for tools that would blend keyframes in a way of their own.
 import ./mask { Mask }
-import ./rect { Rect }
+import ./rect { KeyRect }
 import ./span { Span }
 
-pub data Hold { span: Span, box: Rect }
+pub data Hold { span: Span, box: KeyRect }
 
 pub fn holds(mask: Mask) -> List<Hold> {
   // They have just the mask's frames, and on each the very box that was checked.

@@ -6,11 +6,27 @@ import ./track { Keyframe, Track }
 import ./region
 
 pub data Mask { key id: Int, name: Text, span: Span, path: Track<KeyRect> }
-pub Mask is Json
 
-pub fn Mask.box_at(self, frame: Int) -> Rect { box_on(@path, frame) }
+pub Mask is Json {
+  version = 2
 
-pub fn box_on(path: Track<KeyRect>, frame: Int) -> Rect {
+  fn upgrade(take old: MaskV1) -> Mask {
+    keys = old.path.keys
+    var path = Track.new<KeyRect>(keys[0].frame, keys[0].value)
+    for key in keys { path.set(key.frame, key.value) }
+    Mask { id: old.id, name: old.name, span: old.span, path }
+  }
+}
+
+// A mask that was saved while a KeyRect could be empty. The page had no way to make one that was.
+data MaskV1 { key id: Int, name: Text, span: Span, path: Track<Rect> }
+  where path.keys.all(key => KeyRect.of(key.value) is not none)
+
+pub MaskV1 is Json
+
+pub fn Mask.box_at(self, frame: Int) -> KeyRect { box_on(@path, frame) }
+
+pub fn box_on(path: Track<KeyRect>, frame: Int) -> KeyRect {
   claim never panics
   claim terminates
 
@@ -40,7 +56,7 @@ pub fn mask_boxes(masks: [Mask], frame: Int) -> List<Rect> {
 
 // A mask moves between two keyframes at a steady speed. An edge that falls between two pixels is
 // rounded outward, since it's better to hide too much than too little.
-fn glide(from: Keyframe<KeyRect>, to: Keyframe<KeyRect>, frame: Int) -> Rect {
+fn glide(from: Keyframe<KeyRect>, to: Keyframe<KeyRect>, frame: Int) -> KeyRect {
   require from.frame < frame < to.frame
   claim never panics
 

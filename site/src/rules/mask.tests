@@ -34,3 +34,9 @@ test "pinning a mask where it already is uncovers nothing" (x: i8, y: i8, width:
   pinned.path.set(pinned_frame, mask.box_at(pinned_frame))
   for frame in 0..=20 { expect pinned.box_at(frame).encloses(mask.box_at(frame)) }
 }
+
+test "a keyframe's box has at least one pixel" {
+  (width, height) = each((0, 5), (5, 0), (-5, 5), (5, -5), (-5, -5))
+  expect KeyRect.of(Rect(10, 10, width, height)) is none
+  expect KeyRect.of(Rect(-10, -10, 1, 1)) is not none
+}

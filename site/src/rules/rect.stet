@@ -9,9 +9,10 @@ pub data Rect { left: Int, top: Int, right: Int, bottom: Int }
 const reach = 100_000
 pub type Offset = Int where -reach <= it <= reach
 
+// A mask's box has at least one pixel. The audit takes an empty box to hide nothing, but FFmpeg
+// takes a width or a height of 0 to mean the whole video's.
 pub type KeyRect = Rect
-  where -reach <= min(min(it.left, it.top), min(it.right, it.bottom))
-    and max(max(it.left, it.top), max(it.right, it.bottom)) <= reach
+  where -reach <= it.left < it.right <= reach and -reach <= it.top < it.bottom <= reach
 
 pub fn Rect.new(x: Int, y: Int, width: Int, height: Int) -> Rect {
   Rect { left: x, top: y, right: x + width, bottom: y + height }

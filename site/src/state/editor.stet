@@ -8,7 +8,7 @@ import ../samples/samples { Sample }
 
 // Each sample keeps its own edits, so opening another loses nothing.
 data Work { edited: Map<Sample, Project> = Map() }
-Work is Json
+Work is Json { is_saved = true }
 
 live work = storage.slot("work", Work {}, on.outside_change: forget_history())
 live opened = storage.slot("sample", Sample.refund, on.outside_change: forget_history())

@@ -44,7 +44,21 @@ test "damaged work is set aside" {
   tab = open_tab("/")
   tab.click("Fix all")
   saved = tab.stored(:local, "work") else panic("it was saved")
-  tab.store(:local, "work", saved.replace(`"frame":85`, `"frame":1`))
+  (sound, damaged) = each(
+    (`"frame":85`, `"frame":1`),       // Keyframes are out of order.
+    (`"right":303`, `"right":155`),    // A box is empty.
+    (`"bottom":309`, `"bottom":200`),  // A box is inside out.
+  )
+  tab.store(:local, "work", saved.replace(sound, damaged))
   tab.reload()
   expect listed_leaks(tab).size == 5
+}
+
+const first_release_work: Str = embed "../samples/first_release_work.json"
+
+test "work that the first release saved is still there" {
+  tab = open_tab("/")
+  tab.store(:local, "work", first_release_work)
+  choose(tab, "Your own recording")
+  expect verdict(tab) == "Every private field is safe: 2 of 2 fields safe on all 300 frames"
 }
