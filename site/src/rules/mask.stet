@@ -27,6 +27,20 @@ pub MaskV1 is Json
 pub fn Mask.box_at(self, frame: Int) -> KeyRect { box_on(@path, frame) }
 
 pub fn box_on(path: Track<KeyRect>, frame: Int) -> KeyRect {
+  // A mask is where its keyframe says, and stands still before the first and after the last.
+  claim every key in path.keys {
+    if key.frame == frame { result == key.value }
+  }
+
+  claim if path.keys.first() is some(first) and frame < first.frame { result == first.value }
+  claim if path.keys.last() is some(last) and frame > last.frame { result == last.value }
+
+  claim every i in 1..path.keys.size {
+    if path.keys[i - 1].frame < frame < path.keys[i].frame {
+      is_on_the_way(result, path.keys[i - 1], path.keys[i], frame)
+    }
+  }
+
   claim never panics
   claim terminates
 
@@ -58,6 +72,7 @@ pub fn mask_boxes(masks: [Mask], frame: Int) -> List<Rect> {
 // rounded outward, since it's better to hide too much than too little.
 fn glide(from: Keyframe<KeyRect>, to: Keyframe<KeyRect>, frame: Int) -> KeyRect {
   require from.frame < frame < to.frame
+  claim is_on_the_way(result, from, to, frame)
   claim never panics
 
   (start, end) = (from.value, to.value)
@@ -68,6 +83,21 @@ fn glide(from: Keyframe<KeyRect>, to: Keyframe<KeyRect>, frame: Int) -> KeyRect 
     right: start.right + ((end.right - start.right) * step).ceil_div(steps),
     bottom: start.bottom + ((end.bottom - start.bottom) * step).ceil_div(steps),
   }
+}
+
+// Each edge is where a steady speed would put it, or less than a pixel outside that.
+spec fn is_on_the_way(
+  box: Rect,
+  from: Keyframe<KeyRect>,
+  to: Keyframe<KeyRect>,
+  frame: Int,
+) -> Bool {
+  (start, end) = (from.value, to.value)
+  (step, steps) = (frame - from.frame, to.frame - from.frame)
+  0 <= (end.left - start.left) * step - (box.left - start.left) * steps < steps
+    and 0 <= (end.top - start.top) * step - (box.top - start.top) * steps < steps
+    and 0 <= (box.right - start.right) * steps - (end.right - start.right) * step < steps
+    and 0 <= (box.bottom - start.bottom) * steps - (end.bottom - start.bottom) * step < steps
 }
 
 pub fn unused_id(masks: [Mask]) -> Int {

@@ -2,7 +2,7 @@
 import json { Json }
 import ./rect { Offset, Pixel, Rect }
 import ./span { Frame, Span, max_frames }
-import ./track { Track }
+import ./track { Keyframe, Track }
 
 pub const screen = Rect(0, 0, 960, 540)
 
@@ -76,6 +76,20 @@ pub fn Recording.label(self, field: Field) -> Text { @windows[field.window].rows
 // Unlike masks, windows speed up and slow down, as they do under a real hand. That's why a mask
 // that's right at both ends of a scroll can still leak in the middle.
 pub fn MockWindow.pose_at(self, frame: Int) -> Pose {
+  // A window is where its keyframe says, and stands still before the first and after the last.
+  claim every key in @path.keys {
+    if key.frame == frame { result == key.value }
+  }
+
+  claim if @path.keys.first() is some(first) and frame < first.frame { result == first.value }
+  claim if @path.keys.last() is some(last) and frame > last.frame { result == last.value }
+
+  claim every i in 1..@path.keys.size {
+    if @path.keys[i - 1].frame < frame < @path.keys[i].frame {
+      is_on_the_way(result, @path.keys[i - 1], @path.keys[i], frame)
+    }
+  }
+
   claim never panics
   claim terminates
 
@@ -91,9 +105,24 @@ pub fn MockWindow.pose_at(self, frame: Int) -> Pose {
   }
 }
 
+spec fn is_on_the_way(pose: Pose, from: Keyframe<Pose>, to: Keyframe<Pose>, frame: Int) -> Bool {
+  (step, steps) = (frame - from.frame, to.frame - from.frame)
+  is_eased(pose.x, from.value.x, to.value.x, step, steps)
+    and is_eased(pose.y, from.value.y, to.value.y, step, steps)
+    and is_eased(pose.scroll, from.value.scroll, to.value.scroll, step, steps)
+}
+
+// The value is less than a pixel from the exact curve.
+spec fn is_eased(value: Int, from: Int, to: Int, step: Int, steps: Int) -> Bool {
+  whole = steps * steps * steps
+  done = 3 * step * step * steps - 2 * step * step * step
+  -whole < (value - from) * whole - (to - from) * done < whole
+}
+
 // This is the curve 3t² − 2t³, in whole numbers.
 fn ease(from: Offset, to: Offset, step: Frame, steps: Frame) -> Offset {
   require step < steps
+  claim is_eased(result, from, to, step, steps)
   claim never panics
 
   done = step * step * (3 * steps - 2 * step)

@@ -25,6 +25,11 @@ pub fn Track.has_key(self, frame: Int) -> Bool { @keys.any(key => key.frame == f
 pub fn Track.around(self, frame: Int) -> (Size, Size) {
   claim result.0 <= result.1 < @keys.size
   claim result.0 == result.1 or @keys[result.0].frame < frame < @keys[result.1].frame
+  claim result.1 <= result.0 + 1
+  claim if result.0 == result.1 {
+    @keys[result.0].frame == frame.clamp(@keys[0].frame, @keys[@keys.size - 1].frame)
+  }
+
   claim never panics
   claim terminates
 
@@ -35,6 +40,9 @@ pub fn Track.around(self, frame: Int) -> (Size, Size) {
 
 // Adds a keyframe, or replaces the one that's on that frame.
 pub fn Track.set(edit self, frame: Frame, take value: T) {
+  claim any key in @keys { key.frame == frame and identical(key.value, old value) }
+  claim @differs_only_on(frame, old self)
+
   at = @keys.find_where(key => key.frame >= frame) else @keys.size
   if at < @keys.size and @keys[at].frame == frame {
     @keys[at].value = value
@@ -45,10 +53,22 @@ pub fn Track.set(edit self, frame: Frame, take value: T) {
 
 // Removes the keyframe on a frame, unless it's the only one.
 pub fn Track.remove(edit self, frame: Int) {
+  claim if old @keys.size == 1 { identical(self, old self) } else { not @has_key(frame) }
+  claim @differs_only_on(frame, old self)
+
   at = @keys.find_where(key => key.frame == frame) else return
   if @keys.size > 1 { _ = @keys.remove(at) }
 }
 
 pub fn Track.toggle(edit self, frame: Frame, take value: T) {
   if @has_key(frame) { @remove(frame) } else { @set(frame, value) }
+}
+
+pub spec fn Track.holds(self, key: Keyframe<T>) -> Bool {
+  any held in @keys { identical(held, key) }
+}
+
+pub spec fn Track.differs_only_on(self, frame: Int, other: Track<T>) -> Bool {
+  (every key in @keys { key.frame == frame or other.holds(key) })
+    and (every key in other.keys { key.frame == frame or @holds(key) })
 }
