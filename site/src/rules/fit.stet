@@ -10,10 +10,15 @@ pub spec fn asks_for(targets: [Target], frame: Int, box: Rect) -> Bool {
   any target in targets { target.frame == frame and target.needed.encloses(box) }
 }
 
+pub spec fn are_one_to_a_frame(targets: [Target]) -> Bool {
+  targets.all_distinct(target => target.frame)
+}
+
 // Puts two lists together. Where both have a target for a frame, one that takes in both is left.
 pub fn merge(first: [Target], second: [Target]) -> List<Target> {
   claim every target in first { asks_for(result, target.frame, target.needed) }
   claim every target in second { asks_for(result, target.frame, target.needed) }
+  claim if are_one_to_a_frame(first) { are_one_to_a_frame(result) }
 
   var merged: List<Target> = first
   for target in second { absorb(edit merged, target) }
@@ -24,6 +29,7 @@ pub fn merge(first: [Target], second: [Target]) -> List<Target> {
 fn absorb(edit targets: List<Target>, extra: Target) {
   claim every target in old targets { asks_for(targets, target.frame, target.needed) }
   claim asks_for(targets, extra.frame, extra.needed)
+  claim if are_one_to_a_frame(old targets) { are_one_to_a_frame(targets) }
 
   at = targets.find_where(target => target.frame == extra.frame) else return targets.push(extra)
   needed = targets[at].needed.joined(extra.needed)
@@ -31,13 +37,19 @@ fn absorb(edit targets: List<Target>, extra: Target) {
   targets[at] = Target { ..extra, needed, ideal }
 }
 
-// No two targets may be for the same frame. A keyframe then settles its target for good, so the
-// loop runs at most once for each.
 pub fn fit(start: Track<KeyRect>, targets: [Target]) -> Track<KeyRect> {
+  // Two targets on one frame could take its keyframe from each other forever.
+  proved require are_one_to_a_frame(targets)
   claim every target in targets { box_on(result, target.frame).encloses(target.needed) }
+  claim terminates
 
   var path = copy start
-  while worst_miss(path, targets) is some(target) { path.set(target.frame, target.ideal) }
+  while worst_miss(path, targets) is some(target) {
+    // A keyframe settles its target for good.
+    decreases targets.count(other => not other.is_settled_by(path))
+
+    path.set(target.frame, target.ideal)
+  }
 
   // A later keyframe often makes an earlier one needless.
   added = path.keys.filter(key => not start.has_key(key.frame))
@@ -50,7 +62,12 @@ pub fn fit(start: Track<KeyRect>, targets: [Target]) -> Track<KeyRect> {
   path
 }
 
+spec fn Target.is_settled_by(self, path: Track<KeyRect>) -> Bool {
+  any key in path.keys { key.frame == @frame and key.value == @ideal }
+}
+
 fn worst_miss(path: Track<KeyRect>, targets: [Target]) -> Target? {
+  claim if result is some(missed) { targets.has(missed) and not missed.is_settled_by(path) }
   claim if result is none {
     every target in targets { box_on(path, target.frame).encloses(target.needed) }
   }

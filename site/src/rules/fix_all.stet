@@ -8,6 +8,7 @@ import ./span { Span }
 
 // Accepts the best fix for every leak.
 pub fn fix_all(recording: Recording, edit masks: List<Mask>) {
+  claim terminates
   claim keeps_cover(old masks, masks)
   claim every field: Field {
     if recording.is_private(field) { is_sealed(recording, masks, field, recording.whole()) }

@@ -1,6 +1,6 @@
 // Proposes keyframes that close a leak.
 import ./audit { Leak, exposed }
-import ./fit { Target, asks_for, fit, merge }
+import ./fit { Target, are_one_to_a_frame, asks_for, fit, merge }
 import ./fix { Fix }
 import ./mask { Mask, is_covered, unused_id }
 import ./recording { Field, Recording }
@@ -16,6 +16,7 @@ const rounding_slack = 2
 
 // The ways to close a leak, with the best first.
 pub fn propose(recording: Recording, masks: [Mask], leak: Leak) -> List<Fix> {
+  claim terminates
   claim result.size > 0
   claim every fix in result {
     fix.only_adds_to(masks) and fix.closes(recording, masks, leak)
@@ -60,10 +61,12 @@ fn stretch(recording: Recording, masks: [Mask], leak: Leak, at: Size) -> Fix {
 // Targets for what shows of the field.
 fn leak_targets(recording: Recording, masks: [Mask], leak: Leak) -> List<Target> {
   claim asks_for_leak(result, recording, masks, leak, leak.span.last + 1)
+  claim are_one_to_a_frame(result)
 
   var targets = List<Target>()
   for frame in leak.span.first..leak.span.last + 1 {
     invariant asks_for_leak(targets, recording, masks, leak, frame)
+    invariant every target in targets { target.frame < frame }
 
     needed = region.bounds(exposed(recording, masks, leak.field, frame)) else continue
     targets.push(Target { frame, needed, ideal: needed.padded(margin), slack: margin })
@@ -93,6 +96,8 @@ fn held_targets(mask: Mask) -> List<Target> {
   claim every frame in mask.span.first..=mask.span.last {
     asks_for(result, frame, mask.box_at(frame))
   }
+
+  claim are_one_to_a_frame(result)
 
   var targets = List<Target>()
   for frame in mask.span.first..mask.span.last + 1 {
