@@ -21,6 +21,11 @@ pub spec fn is_leaking(recording: Recording, masks: [Mask], field: Field, frame:
   }
 }
 
+// The field shows on every frame of the leak, which stops being so once a part of it is closed.
+pub spec fn Leak.is_open(self, recording: Recording, masks: [Mask]) -> Bool {
+  every frame in @span.first..=@span.last { is_leaking(recording, masks, @field, frame) }
+}
+
 pub fn judge_all(recording: Recording, masks: [Mask]) -> List<Verdict> {
   claim every field: Field {
     recording.is_private(field) == (any verdict in result { verdict.field == field })

@@ -21,15 +21,22 @@ fn fix_field(recording: Recording, edit masks: List<Mask>, field: Field) {
   claim keeps_cover(old masks, masks)
   claim is_sealed(recording, masks, field, recording.whole())
 
-  leaks = judge(recording, masks, field).leaks
-  for at, span in leaks {
-    invariant every done in leaks[..at] { is_sealed(recording, masks, field, done) }
+  // A stretched mask may close some of the next leak too, so the field is judged afresh each time.
+  spec var sealed_up_to = 0
+  loop {
+    invariant every frame in 0..sealed_up_to { not is_leaking(recording, masks, field, frame) }
+    decreases recording.frames - sealed_up_to
 
+    leaks = judge(recording, masks, field).leaks
+    span = leaks.first() else return
     fix_leak(recording, edit masks, Leak { field, span })
+    if leaks.size == 1 { return }
+    spec sealed_up_to = span.last + 1
   }
 }
 
 fn fix_leak(recording: Recording, edit masks: List<Mask>, leak: Leak) {
+  proved require leak.is_open(recording, masks)
   claim keeps_cover(old masks, masks)
   claim is_sealed(recording, masks, leak.field, leak.span)
 

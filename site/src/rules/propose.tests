@@ -76,3 +76,30 @@ test "fixing all leaves every field safe" (scene: Scene) {
   expect judge_all(scene.recording(), masks).all(verdict => verdict.is_safe())
   expect still_covers(scene.all_masks(), masks)
 }
+
+fn fixed_one_by_one(recording: Recording, take masks: List<Mask>) -> List<Mask> {
+  for field in recording.private_fields() {
+    while judge(recording, masks, field).leaks.first() is some(span) {
+      accept(edit masks, propose(recording, masks, Leak { field, span })[0])
+    }
+  }
+
+  masks
+}
+
+test "fixing all adds no more than accepting each best fix in turn" (scene: Scene) {
+  var masks = scene.all_masks()
+  fix_all(scene.recording(), edit masks)
+  expect masks == fixed_one_by_one(scene.recording(), scene.all_masks())
+}
+
+test "fixing all allows for a fix that shortens the next leak" {
+  var window = window_at(0, 0)
+  window.path.set(1, Pose { x: 2, y: 2 })
+  var drifting = still_mask(Rect(113, 46, 50, 24), frames(0, 11))
+  drifting.path.set(9, pin_box.moved(0, -1))
+  before: List<Mask> = [drifting, still_mask(pin_box.moved(0, 1), frames(0, 11))]
+  var masks = copy before
+  fix_all(recording_of([window]), edit masks)
+  expect masks == fixed_one_by_one(recording_of([window]), before)
+}
