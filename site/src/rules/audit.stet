@@ -77,6 +77,7 @@ pub fn exposed(recording: Recording, masks: [Mask], field: Field, frame: Int) ->
   }
 
   claim every piece in result { not piece.is_empty() }
+  claim every piece in result { recording.field_box(field, frame).encloses(piece) }
 
   window = recording.windows[field.window]
   if not window.span.has(frame) { return [] }

@@ -19,17 +19,40 @@ pub fn merge(first: [Target], second: [Target]) -> List<Target> {
   claim every target in first { asks_for(result, target.frame, target.needed) }
   claim every target in second { asks_for(result, target.frame, target.needed) }
   claim if are_one_to_a_frame(first) { are_one_to_a_frame(result) }
+  claim if are_one_to_a_frame(second) {
+    every target in result { target.comes_from(first, second) }
+  }
 
   var merged: List<Target> = first
-  for target in second { absorb(edit merged, target) }
+  for at, extra in second {
+    invariant if are_one_to_a_frame(second) {
+      every target in merged { target.comes_from(first, second[..at]) }
+    }
+
+    absorb(edit merged, extra)
+  }
 
   merged
+}
+
+// It's in one of the lists, or it joins the targets that they have for its frame.
+spec fn Target.comes_from(self, first: [Target], second: [Target]) -> Bool {
+  if first.has(self) or second.has(self) { return true }
+  any one in first {
+    any other in second {
+      one.frame == @frame
+        and other.frame == @frame
+        and @ideal == one.ideal.joined(other.ideal)
+        and @slack == other.slack
+    }
+  }
 }
 
 fn absorb(edit targets: List<Target>, extra: Target) {
   claim every target in old targets { asks_for(targets, target.frame, target.needed) }
   claim asks_for(targets, extra.frame, extra.needed)
   claim if are_one_to_a_frame(old targets) { are_one_to_a_frame(targets) }
+  claim every target in targets { target.comes_from(old targets, [extra]) }
 
   at = targets.find_where(target => target.frame == extra.frame) else return targets.push(extra)
   needed = targets[at].needed.joined(extra.needed)
@@ -40,7 +63,7 @@ fn absorb(edit targets: List<Target>, extra: Target) {
 pub fn fit(start: Track<KeyRect>, targets: [Target]) -> Track<KeyRect> {
   // Two targets on one frame could take its keyframe from each other forever.
   proved require are_one_to_a_frame(targets)
-  claim every target in targets { box_on(result, target.frame).encloses(target.needed) }
+  claim every target in targets { target.is_met_by(result) }
   claim terminates
 
   var path = copy start
@@ -62,6 +85,11 @@ pub fn fit(start: Track<KeyRect>, targets: [Target]) -> Track<KeyRect> {
   path
 }
 
+pub spec fn Target.is_met_by(self, path: Track<KeyRect>) -> Bool {
+  box = box_on(path, @frame)
+  box.encloses(@needed) and box.is_within(@slack, @ideal)
+}
+
 spec fn Target.is_settled_by(self, path: Track<KeyRect>) -> Bool {
   any key in path.keys { key.frame == @frame and key.value == @ideal }
 }
@@ -69,7 +97,7 @@ spec fn Target.is_settled_by(self, path: Track<KeyRect>) -> Bool {
 fn worst_miss(path: Track<KeyRect>, targets: [Target]) -> Target? {
   claim if result is some(missed) { targets.has(missed) and not missed.is_settled_by(path) }
   claim if result is none {
-    every target in targets { box_on(path, target.frame).encloses(target.needed) }
+    every target in targets { target.is_met_by(path) }
   }
 
   var worst: Target? = none

@@ -28,6 +28,26 @@ pub spec fn Fix.closes(self, recording: Recording, masks: [Mask], leak: Leak) ->
   }
 }
 
+// A fix mustn't black out the video. Its mask has just the frames of the leak and of the mask that
+// it replaces, and on each it keeps close to the field and to where that mask was. The limits are
+// README.md's, so that they don't follow the constants that proposals are made with.
+pub spec fn Fix.is_snug(self, recording: Recording, masks: [Mask], leak: Leak) -> Bool {
+  every frame in @mask.span.first..=@mask.span.last {
+    gap = if leak.span.has(frame) { 8 } else { 2 }
+    @room(recording, masks, leak, frame) is some(room) and @mask.box_at(frame).is_within(gap, room)
+  }
+}
+
+// The box round the field if it's leaking, and round the mask that's replaced if it's on.
+pub spec fn Fix.room(self, recording: Recording, masks: [Mask], leak: Leak, frame: Int) -> Rect? {
+  if @replaces is some(at) and masks.get(at) is some(before) and before.span.has(frame) {
+    if not leak.span.has(frame) { return before.box_at(frame) }
+    return before.box_at(frame).joined(recording.field_box(leak.field, frame))
+  }
+
+  if leak.span.has(frame) { recording.field_box(leak.field, frame) } else { none }
+}
+
 pub fn Fix.only_adds_to(self, masks: [Mask]) -> Bool {
   at = @replaces else return true
   before = masks.get(at) else return false

@@ -22,6 +22,10 @@ pub fn propose(recording: Recording, masks: [Mask], leak: Leak) -> List<Fix> {
     fix.only_adds_to(masks) and fix.closes(recording, masks, leak)
   }
 
+  claim if leak.is_open(recording, masks) {
+    every fix in result { fix.is_snug(recording, masks, leak) }
+  }
+
   follower = new_mask(recording, masks, leak)
   at = nearest_mask(recording, masks, leak) else return [follower]
   stretched = stretch(recording, masks, leak, at)
@@ -34,6 +38,7 @@ pub fn propose(recording: Recording, masks: [Mask], leak: Leak) -> List<Fix> {
 // A new mask that follows all that's in view of the field, for as long as the leak lasts.
 fn new_mask(recording: Recording, masks: [Mask], leak: Leak) -> Fix {
   claim result.replaces is none and result.closes(recording, masks, leak)
+  claim if leak.is_open(recording, masks) { result.is_snug(recording, masks, leak) }
 
   targets = leak_targets(recording, [], leak)
   opening = targets.first() else panic("a leak shows something")
@@ -49,19 +54,39 @@ fn new_mask(recording: Recording, masks: [Mask], leak: Leak) -> Fix {
 
 // The mask at this position, with the keyframes and frames that it needs to take in the leak too.
 fn stretch(recording: Recording, masks: [Mask], leak: Leak, at: Size) -> Fix {
+  proved require at < masks.size and masks[at].span.touches(leak.span)
   claim result.only_adds_to(masks)
   claim result.closes(recording, masks, leak)
+  claim if leak.is_open(recording, masks) { result.is_snug(recording, masks, leak) }
 
   before = masks[at]
-  path = fit(before.path, merge(held_targets(before), leak_targets(recording, masks, leak)))
+  targets = merge(held_targets(before), leak_targets(recording, masks, leak))
+  span = before.span.joined(leak.span)
+  fix = Fix { mask: Mask { ..before, span, path: fit(before.path, targets) }, replaces: at }
 
-  Fix { mask: Mask { ..before, span: before.span.joined(leak.span), path }, replaces: at }
+  // Each frame has a target, which keeps the mask near its room.
+  prove if leak.is_open(recording, masks) {
+    every frame in span.first..=span.last { targets.any(target => target.frame == frame) }
+  }
+
+  prove every target in targets {
+    gap = if leak.span.has(target.frame) { 8 } else { 2 }
+    fix.room(recording, masks, leak, target.frame) is some(room)
+      and target.ideal.is_within(gap - target.slack, room)
+  }
+
+  fix
 }
 
 // Targets for what shows of the field.
 fn leak_targets(recording: Recording, masks: [Mask], leak: Leak) -> List<Target> {
   claim asks_for_leak(result, recording, masks, leak, leak.span.last + 1)
   claim are_one_to_a_frame(result)
+  claim every target in result {
+    leak.span.has(target.frame)
+      and target.slack == margin
+      and target.ideal.is_within(margin, recording.field_box(leak.field, target.frame))
+  }
 
   var targets = List<Target>()
   for frame in leak.span.first..leak.span.last + 1 {
@@ -98,6 +123,11 @@ fn held_targets(mask: Mask) -> List<Target> {
   }
 
   claim are_one_to_a_frame(result)
+  claim every target in result {
+    mask.span.has(target.frame)
+      and target.slack == rounding_slack
+      and target.ideal == mask.box_at(target.frame)
+  }
 
   var targets = List<Target>()
   for frame in mask.span.first..mask.span.last + 1 {
@@ -110,19 +140,21 @@ fn held_targets(mask: Mask) -> List<Target> {
 
 // The mask that lies over the most of the field, during the leak or on the frame to either side.
 fn nearest_mask(recording: Recording, masks: [Mask], leak: Leak) -> Size? {
+  claim if result is some(at) { at < masks.size and masks[at].span.touches(leak.span) }
+
   contacts = masks.map(mask => contact(recording, mask, leak))
   most = try contacts.max()
   if most > 0 { contacts.find(most) } else { none }
 }
 
 fn contact(recording: Recording, mask: Mask, leak: Leak) -> Int {
-  window = recording.windows[leak.field.window]
+  claim result == 0 or mask.span.touches(leak.span)
+
   first = max(leak.span.first - 1, mask.span.first)
   last = min(leak.span.last + 1, mask.span.last)
   var pixels = 0
   for frame in first..=last {
-    field_box = window.value_box(leak.field.row, window.pose_at(frame))
-    pixels += mask.box_at(frame).overlap(field_box).area()
+    pixels += mask.box_at(frame).overlap(recording.field_box(leak.field, frame)).area()
   }
 
   pixels

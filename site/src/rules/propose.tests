@@ -70,6 +70,20 @@ test "each proposal closes its leak, keeps all cover and keeps each keyframe" (s
   }
 }
 
+test "no proposal strays from its field and the mask that it stretches" (scene: Scene) {
+  (recording, masks) = (scene.recording(), scene.all_masks())
+  for leak in leaks_in_order(judge_all(recording, masks)) {
+    for fix in propose(recording, masks, leak) {
+      for frame in fix.mask.span.first..=fix.mask.span.last {
+        var wanted = mask_boxes(masks.filter(mask => mask.id == fix.mask.id), frame)
+        if leak.span.has(frame) { wanted.append(exposed(recording, [], leak.field, frame)) }
+        expect region.bounds(wanted) is some(room)
+          and room.padded(8).encloses(fix.mask.box_at(frame))
+      }
+    }
+  }
+}
+
 test "fixing all leaves every field safe" (scene: Scene) {
   var masks = scene.all_masks()
   fix_all(scene.recording(), edit masks)

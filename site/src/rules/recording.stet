@@ -153,6 +153,11 @@ pub spec fn MockWindow.occupies(self, frame: Int, pixel: Pixel) -> Bool {
   @span.has(frame) and @outline(@pose_at(frame)).has(pixel)
 }
 
+pub fn Recording.field_box(self, field: Field, frame: Int) -> Rect {
+  window = @windows[field.window]
+  window.value_box(field.row, window.pose_at(frame))
+}
+
 // Whether a pixel of the bare recording, with no masks, shows a part of this field.
 pub spec fn Recording.shows(self, field: Field, frame: Int, pixel: Pixel) -> Bool {
   window = @windows.get(field.window) else return false

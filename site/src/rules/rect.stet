@@ -41,6 +41,12 @@ pub fn Rect.encloses(self, inner: Rect) -> Bool {
   @left <= inner.left and @top <= inner.top and inner.right <= @right and inner.bottom <= @bottom
 }
 
+// No edge sticks out of `outer` by more than `gap` pixels.
+pub spec fn Rect.is_within(self, gap: Int, outer: Rect) -> Bool {
+  max(outer.left - @left, @right - outer.right) <= gap
+    and max(outer.top - @top, @bottom - outer.bottom) <= gap
+}
+
 // The part that two rectangles share, which may be empty.
 pub fn Rect.overlap(self, other: Rect) -> Rect {
   claim every pixel: Pixel { result.has(pixel) == (@has(pixel) and other.has(pixel)) }

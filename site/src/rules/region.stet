@@ -12,6 +12,7 @@ pub fn without(whole: Rect, holes: [Rect]) -> List<Rect> {
   }
 
   claim every piece in result { not piece.is_empty() }
+  claim every piece in result { whole.encloses(piece) }
 
   if whole.is_empty() { return [] }
   var pieces: List<Rect> = [whole]
@@ -25,6 +26,7 @@ fn cut_each(pieces: [Rect], hole: Rect) -> List<Rect> {
   }
 
   claim every piece in result { not piece.is_empty() }
+  claim every strip in result { pieces.any(piece => piece.encloses(strip)) }
 
   var rest = List<Rect>()
   for piece in pieces { rest.append(cut(piece, hole)) }
@@ -37,7 +39,7 @@ fn cut(piece: Rect, hole: Rect) -> List<Rect> {
     has(result, pixel) == (piece.has(pixel) and not hole.has(pixel))
   }
 
-  claim every strip in result { not strip.is_empty() }
+  claim every strip in result { not strip.is_empty() and piece.encloses(strip) }
 
   gap = piece.overlap(hole)
   var strips = List<Rect>()
@@ -66,6 +68,10 @@ pub fn bounds(pieces: [Rect]) -> Rect? {
   claim (result is none) == pieces.is_empty()
   claim if result is some(box) {
     every piece in pieces { box.encloses(piece) }
+  }
+
+  claim every outer: Rect {
+    if result is some(box) and pieces.all(piece => outer.encloses(piece)) { outer.encloses(box) }
   }
 
   var box = try pieces.first()

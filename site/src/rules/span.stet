@@ -15,6 +15,11 @@ pub fn Span.length(self) -> Int { @last - @first + 1 }
 pub fn Span.starting_on(self, first: Size) -> Span { Span { first, last: max(first, @last) } }
 pub fn Span.ending_on(self, last: Size) -> Span { Span { first: min(@first, last), last } }
 
+// The two overlap, or one begins on the frame after the other ends.
+pub spec fn Span.touches(self, other: Span) -> Bool {
+  @first <= other.last + 1 and other.first <= @last + 1
+}
+
 pub fn Span.joined(self, other: Span) -> Span {
   Span { first: min(@first, other.first), last: max(@last, other.last) }
 }
