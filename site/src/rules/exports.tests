@@ -4,7 +4,7 @@ fn example() -> Project {
   var mask = Mask { ..still_mask(pin_box, frames(1, 11)), name: `The "PIN", hidden` }
   mask.path.set(5, pin_box)
   mask.path.set(7, pin_box.padded(2))
-  Project { recording: recording_of([window_at(0, 0)]), masks: [mask] }
+  Project(recording_of([window_at(0, 0)]), [mask])
 }
 
 test "CSV has a row for each box" {
@@ -22,7 +22,7 @@ test "the FFmpeg filter draws each box on its frames" {
     "drawbox=x=111:y=43:w=50:h=26:c=black:t=fill:enable='between(n,6,6)',",
     "drawbox=x=110:y=42:w=52:h=28:c=black:t=fill:enable='between(n,7,11)'",
   ]
-  expect Format.ffmpeg.write(Project { ..example(), masks: [] }) == "null\n"
+  expect Format.ffmpeg.write(Project(example().recording, [])) == "null\n"
 }
 
 test "JSON has the ranges, keyframes and leaks, but no private value" {

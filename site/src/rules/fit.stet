@@ -64,6 +64,11 @@ pub fn fit(start: Track<KeyRect>, targets: [Target]) -> Track<KeyRect> {
   // Two targets on one frame could take its keyframe from each other forever.
   proved require are_one_to_a_frame(targets)
   claim every target in targets { target.is_met_by(result) }
+  claim every key in start.keys { result.has_key(key.frame) }
+  claim every key in result.keys {
+    start.has_key(key.frame) or targets.any(target => target.frame == key.frame)
+  }
+
   claim terminates
 
   var path = copy start

@@ -1,7 +1,7 @@
 // Closes every leak at once.
 import ./audit { Leak, is_leaking, judge }
 import ./fix { accept, keeps_cover }
-import ./mask { Mask }
+import ./mask { Mask, lie_within }
 import ./propose { propose }
 import ./recording { Field, Recording }
 import ./span { Span }
@@ -10,6 +10,7 @@ import ./span { Span }
 pub fn fix_all(recording: Recording, edit masks: List<Mask>) {
   claim terminates
   claim keeps_cover(old masks, masks)
+  claim if lie_within(old masks, recording.frames) { lie_within(masks, recording.frames) }
   claim every field: Field {
     if recording.is_private(field) { is_sealed(recording, masks, field, recording.whole()) }
   }
@@ -19,6 +20,7 @@ pub fn fix_all(recording: Recording, edit masks: List<Mask>) {
 
 fn fix_field(recording: Recording, edit masks: List<Mask>, field: Field) {
   claim keeps_cover(old masks, masks)
+  claim if lie_within(old masks, recording.frames) { lie_within(masks, recording.frames) }
   claim is_sealed(recording, masks, field, recording.whole())
 
   // A stretched mask may close some of the next leak too, so the field is judged afresh each time.
@@ -36,8 +38,9 @@ fn fix_field(recording: Recording, edit masks: List<Mask>, field: Field) {
 }
 
 fn fix_leak(recording: Recording, edit masks: List<Mask>, leak: Leak) {
-  proved require leak.is_open(recording, masks)
+  proved require leak.is_open(recording, masks) and leak.span.last < recording.frames
   claim keeps_cover(old masks, masks)
+  claim if lie_within(old masks, recording.frames) { lie_within(masks, recording.frames) }
   claim is_sealed(recording, masks, leak.field, leak.span)
 
   fixes = propose(recording, masks, leak)

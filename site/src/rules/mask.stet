@@ -26,6 +26,15 @@ pub MaskV1 is Json
 
 pub fn Mask.box_at(self, frame: Int) -> KeyRect { box_on(@path, frame) }
 
+// All of its frames and keyframes are in a recording of this length.
+pub fn Mask.lies_within(self, frames: Int) -> Bool {
+  @span.last < frames and @path.keys.all(key => key.frame < frames)
+}
+
+pub fn lie_within(masks: [Mask], frames: Int) -> Bool {
+  masks.all(mask => mask.lies_within(frames))
+}
+
 pub fn box_on(path: Track<KeyRect>, frame: Int) -> KeyRect {
   // A mask is where its keyframe says, and stands still before the first and after the last.
   claim every key in path.keys {

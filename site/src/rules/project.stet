@@ -1,28 +1,64 @@
 // A recording, with the masks that have been put on it.
 import json { Json }
-import ./mask { Mask, unused_id }
+import ./fix { Fix, accept, keeps_cover }
+import ./fix_all { fix_all }
+import ./mask { Mask, lie_within, unused_id }
 import ./recording { MockWindow, Recording }
 import ./rect { KeyRect }
 import ./span { Frame }
 import ./track { Track }
 
-pub data Project { recording: Recording, masks: List<Mask> = [] }
+pub type Project { pub readonly recording: Recording, pub readonly masks: List<Mask> = [] }
+  // No mask is on, or has a keyframe, after the recording has ended.
+  claim lie_within(@masks, @recording.frames)
+
 pub Project is Json
+
+pub fn Project.new(take recording: Recording, take masks: List<Mask>) -> Project {
+  require lie_within(masks, recording.frames)
+
+  Project { recording, masks }
+}
 
 pub fn Project.mask(self, id: Int?) -> Mask? { @masks.first_where(mask => mask.id == id) }
 
 // A new mask lasts for the whole recording, which is the safe way to be wrong.
 pub fn Project.add_mask(edit self, frame: Frame, box: KeyRect) {
+  require frame < @recording.frames
+
   id = unused_id(@masks)
   @masks.push(Mask { id, name: "Mask {id}", span: @recording.whole(), path: Track(frame, box) })
 }
 
+pub fn Project.remove_mask(edit self, id: Int) { @masks.retain(mask => mask.id != id) }
+
 pub fn Project.change_mask(edit self, id: Int, change: fn(edit Mask)) {
-  if edit @masks.first_where(mask => mask.id == id) is some(mask) { change(edit mask) }
+  at = @masks.find_where(mask => mask.id == id) else return
+  var changed = copy @masks[at]
+  change(edit changed)
+  if not changed.lies_within(@recording.frames) { panic("the controls stop at the last frame") }
+  @masks[at] = changed
+}
+
+pub fn Project.accept(edit self, fix: Fix) {
+  require fix.mask.lies_within(@recording.frames)
+  claim @recording == old @recording and keeps_cover(old @masks, @masks)
+
+  accept(edit @masks, fix)
+}
+
+pub fn Project.fix_all(edit self) {
+  claim @recording == old @recording and keeps_cover(old @masks, @masks)
+
+  fix_all(@recording, edit @masks)
 }
 
 pub fn Project.window(self, id: Int?) -> MockWindow? {
   @recording.windows.first_where(window => window.id == id)
+}
+
+pub fn Project.change_windows(edit self, change: fn(edit List<MockWindow>)) {
+  change(edit @recording.windows)
 }
 
 pub fn Project.change_window(edit self, id: Int, change: fn(edit MockWindow)) {

@@ -2,7 +2,7 @@
 import ./audit { Leak, exposed }
 import ./fit { Target, are_one_to_a_frame, asks_for, fit, merge }
 import ./fix { Fix }
-import ./mask { Mask, is_covered, unused_id }
+import ./mask { Mask, is_covered, lie_within, unused_id }
 import ./recording { Field, Recording }
 import ./rect { KeyRect, Pixel }
 import ./region
@@ -26,6 +26,10 @@ pub fn propose(recording: Recording, masks: [Mask], leak: Leak) -> List<Fix> {
     every fix in result { fix.is_snug(recording, masks, leak) }
   }
 
+  claim if leak.span.last < recording.frames and lie_within(masks, recording.frames) {
+    every fix in result { fix.mask.lies_within(recording.frames) }
+  }
+
   follower = new_mask(recording, masks, leak)
   at = nearest_mask(recording, masks, leak) else return [follower]
   stretched = stretch(recording, masks, leak, at)
@@ -39,6 +43,7 @@ pub fn propose(recording: Recording, masks: [Mask], leak: Leak) -> List<Fix> {
 fn new_mask(recording: Recording, masks: [Mask], leak: Leak) -> Fix {
   claim result.replaces is none and result.closes(recording, masks, leak)
   claim if leak.is_open(recording, masks) { result.is_snug(recording, masks, leak) }
+  claim if leak.span.last < recording.frames { result.mask.lies_within(recording.frames) }
 
   targets = leak_targets(recording, [], leak)
   opening = targets.first() else panic("a leak shows something")
@@ -58,6 +63,9 @@ fn stretch(recording: Recording, masks: [Mask], leak: Leak, at: Size) -> Fix {
   claim result.only_adds_to(masks)
   claim result.closes(recording, masks, leak)
   claim if leak.is_open(recording, masks) { result.is_snug(recording, masks, leak) }
+  claim if leak.span.last < recording.frames and masks[at].lies_within(recording.frames) {
+    result.mask.lies_within(recording.frames)
+  }
 
   before = masks[at]
   targets = merge(held_targets(before), leak_targets(recording, masks, leak))

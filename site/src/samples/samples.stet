@@ -26,7 +26,7 @@ pub fn Sample.project(self) -> Project {
   }
 
   recording = Recording { title: @title, frames, windows }
-  Project { recording, masks: if self == :refund { refund_masks() } else { [] } }
+  Project(recording, if self == :refund { refund_masks() } else { [] })
 }
 
 fn span(first: Size, last: Size) -> Span { Span { first, last } }

@@ -1,7 +1,6 @@
 // The fixes on offer for the leak that's open.
 import widgets/toasts
-import ../rules/fix { Fix, accept }
-import ../rules/fix_all { fix_all }
+import ../rules/fix { Fix }
 import ../rules/propose { propose }
 import ./editor
 import ./selection
@@ -20,12 +19,10 @@ pub live previewed: Fix? =
 
 pub fn preview(proposal: Fix) { @pointed_at = proposal }
 
-pub fn accept_one(proposal: Fix) {
-  editor.change(project => accept(edit project.masks, proposal))
-}
+pub fn accept_one(proposal: Fix) { editor.change(project => project.accept(proposal)) }
 
 pub fn accept_all() {
   count = editor.leaks.size
-  editor.change(project => fix_all(project.recording, edit project.masks))
+  editor.change(project => project.fix_all())
   toasts.show("Closed {count.with_noun("leak", "leaks")}.", kind: :success)
 }

@@ -14,7 +14,7 @@ pub fn add() {
 pub fn delete() {
   id = selection.mask?.id else return
   selection.choose_mask(none)
-  editor.change(project => project.masks.retain(mask => mask.id != id))
+  editor.change(project => project.remove_mask(id))
 }
 
 // Changes the mask that's selected.

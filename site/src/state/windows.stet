@@ -20,21 +20,21 @@ pub fn add(app: App) {
     window.title.add(" {id}")
   }
 
-  editor.change(project => project.recording.windows.push(window))
+  editor.change(project => project.change_windows(all => all.push(window)))
   selection.choose_window(id)
 }
 
 pub fn delete() {
   id = selection.window?.id else return
   selection.choose_window(none)
-  editor.change(project => project.recording.windows.retain(window => window.id != id))
+  editor.change(project => project.change_windows(all => all.retain(window => window.id != id)))
 }
 
 // The list that was rearranged has the front window first, and the recording has it last.
 pub fn restack(move: sortable.Move<Int>) {
   var front_first = editor.recording.windows.reversed()
   move.apply(edit front_first, window => window.id)
-  editor.change(project => project.recording.windows = front_first.reversed())
+  editor.change(project => project.change_windows(all => all = front_first.reversed()))
 }
 
 // Changes the window that's selected.

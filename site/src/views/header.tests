@@ -48,6 +48,8 @@ test "damaged work is set aside" {
     (`"frame":85`, `"frame":1`),       // Keyframes are out of order.
     (`"right":303`, `"right":155`),    // A box is empty.
     (`"bottom":309`, `"bottom":200`),  // A box is inside out.
+    (`"last":199`, `"last":300`),      // A mask outlasts the recording.
+    (`"frame":241`, `"frame":300`),    // So does a keyframe.
   )
   tab.store(:local, "work", saved.replace(sound, damaged))
   tab.reload()
