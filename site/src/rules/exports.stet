@@ -1,11 +1,11 @@
 // Writes the masks and their frame ranges, for a video editor or a script.
 import json { Json }
-import ./audit { judge_all, leaks_in_order }
+import ./audit { Leak, are_the_leaks, judge_all, leaks_in_order, the_list_is_exact }
 import ./holds { holds }
 import ./mask { Mask }
 import ./project { Project }
 import ./recording { screen }
-import ./rect { Rect }
+import ./rect { KeyRect, Pixel, Rect }
 import ./span { Span, frames_a_second }
 
 pub table Format | title: Str | file_name: Str | summary: Str {
@@ -15,10 +15,21 @@ pub table Format | title: Str | file_name: Str | summary: Str {
 }
 
 pub fn Format.write(self, project: Project) -> Text {
+  // Each file has every mask, and nothing else that would be drawn.
+  claim match self {
+    :json => any written: Report { json.means(result, written) and written.describes(project) }
+    :csv => any entries: List<MaskEntry> {
+      result == csv_text(entries) and describe(entries, project.masks)
+    }
+    :ffmpeg => any entries: List<MaskEntry> {
+      result == ffmpeg_text(entries) and describe(entries, project.masks)
+    }
+  }
+
   match self {
     :json => json.pretty(json.encode(report(project)))
-    :csv => csv_rows(project.masks)
-    :ffmpeg => ffmpeg_filter(project.masks)
+    :csv => csv_rows(project.masks.map(mask_entry))
+    :ffmpeg => ffmpeg_filter(project.masks.map(mask_entry))
   }
 }
 
@@ -41,8 +52,11 @@ data Report {
 Report is Json
 
 fn report(project: Project) -> Report {
+  claim result.describes(project)
+
   recording = project.recording
   leaks = leaks_in_order(judge_all(recording, project.masks))
+  proof the_list_is_exact(recording, project.masks)
   Report {
     recording: recording.title,
     frames: recording.whole(),
@@ -52,38 +66,123 @@ fn report(project: Project) -> Report {
 }
 
 fn mask_entry(mask: Mask) -> MaskEntry {
+  claim result.describes(mask)
+
   MaskEntry {
     name: mask.name,
     frames: mask.span,
     keyframes: mask.path.keys.map(key => KeyframeEntry { frame: key.frame, box: place(key.value) }),
-    holds: holds(mask).map(hold => HoldEntry { frames: hold.span, box: place(hold.box) }),
+    holds: hold_entries(mask),
   }
 }
 
-fn place(box: Rect) -> Place {
+fn hold_entries(mask: Mask) -> List<HoldEntry> {
+  claim is_drawn_as(mask, result)
+
+  holds(mask).map(hold => HoldEntry { frames: hold.span, box: place(hold.box) })
+}
+
+fn place(box: KeyRect) -> Place {
+  claim result.matches(box) and result.width > 0 and result.height > 0
+
   Place { x: box.left, y: box.top, width: box.width(), height: box.height() }
 }
 
-fn csv_rows(masks: [Mask]) -> Text {
+fn csv_rows(masks: [MaskEntry]) -> Text {
+  claim result == csv_text(masks)
+
   var text = "mask,first_frame,last_frame,x,y,width,height\n"
   for mask in masks {
     name = mask.name.replace(`"`, `""`)
-    for hold in holds(mask) {
-      Place { x, y, width, height } = place(hold.box)
-      text.add("\"{name}\",{hold.span.first},{hold.span.last},{x},{y},{width},{height}\n")
+    for hold in mask.holds {
+      Place { x, y, width, height } = hold.box
+      text.add("\"{name}\",{hold.frames.first},{hold.frames.last},{x},{y},{width},{height}\n")
     }
   }
 
   text
 }
 
-fn ffmpeg_filter(masks: [Mask]) -> Text {
-  filters = masks.flat_map(holds).map(hold => {
-    Place { x, y, width, height } = place(hold.box)
-    frames = "between(n,{hold.span.first},{hold.span.last})"
+fn ffmpeg_filter(masks: [MaskEntry]) -> Text {
+  claim result == ffmpeg_text(masks)
+
+  filters = masks.flat_map(mask => mask.holds).map(hold => {
+    Place { x, y, width, height } = hold.box
+    frames = "between(n,{hold.frames.first},{hold.frames.last})"
     "drawbox=x={x}:y={y}:w={width}:h={height}:c=black:t=fill:enable='{frames}'"
   })
 
   // A filter can't be empty, and "null" is the one that does nothing.
   if filters.is_empty() { "null\n" } else { filters.join(",\n") + "\n" }
+}
+
+// The rest of this file says what an export has to hold, for the claims above.
+
+spec fn Report.describes(self, project: Project) -> Bool {
+  (recording, masks) = (project.recording, project.masks)
+  has_the_leaks = any leaks: List<Leak> {
+    are_the_leaks(leaks, recording, masks)
+      and @leaks.size == leaks.size
+      and (every i, leak in leaks {
+        @leaks[i].frames == leak.span and @leaks[i].field == recording.label(leak.field)
+      })
+  }
+
+  has_the_leaks and @frames == recording.whole() and describe(@masks, masks)
+}
+
+spec fn describe(entries: [MaskEntry], masks: [Mask]) -> Bool {
+  entries.size == masks.size and (every i, mask in masks { entries[i].describes(mask) })
+}
+
+spec fn MaskEntry.describes(self, mask: Mask) -> Bool {
+  @name == mask.name
+    and @frames == mask.span
+    and is_drawn_as(mask, @holds)
+    and @keyframes.size == mask.path.keys.size
+    and (every i, key in mask.path.keys {
+      @keyframes[i].frame == key.frame and @keyframes[i].box.matches(key.value)
+    })
+}
+
+// Whoever fills these boxes on their frames hides just the pixels that the audit took as masked.
+spec fn is_drawn_as(mask: Mask, stills: [HoldEntry]) -> Bool {
+  is_same_cover = every frame: Int {
+    every pixel: Pixel {
+      mask.covers(frame, pixel)
+        == (any still in stills { still.frames.has(frame) and still.box.has(pixel) })
+    }
+  }
+
+  is_same_cover and (every still in stills { still.box.width > 0 and still.box.height > 0 })
+}
+
+spec fn Place.has(self, pixel: Pixel) -> Bool {
+  @x <= pixel.x < @x + @width and @y <= pixel.y < @y + @height
+}
+
+spec fn Place.matches(self, box: Rect) -> Bool {
+  @x == box.left and @y == box.top and @x + @width == box.right and @y + @height == box.bottom
+}
+
+spec fn csv_text(masks: [MaskEntry]) -> [u8] {
+  rows =
+    masks.flat_map(mask => mask.holds.flat_map(hold => csv_row(mask.name.replace(`"`, `""`), hold)))
+  "mask,first_frame,last_frame,x,y,width,height\n".bytes + rows
+}
+
+spec fn csv_row(name: Str, hold: HoldEntry) -> [u8] {
+  (frames, box) = (hold.frames, hold.box)
+  "\"{name}\",{frames.first},{frames.last},{box.x},{box.y},{box.width},{box.height}\n"
+}
+
+spec fn ffmpeg_text(masks: [MaskEntry]) -> [u8] {
+  stills = masks.flat_map(mask => mask.holds)
+  if stills.is_empty() { "null\n" } else { stills.map(drawbox).join(",\n") + "\n" }
+}
+
+spec fn drawbox(hold: HoldEntry) -> Text {
+  (frames, box) = (hold.frames, hold.box)
+  "drawbox=x={box.x}:y={box.y}:w={box.width}:h={box.height}:c=black:t=fill"
+    + ":enable='between(n,{frames.first},{frames.last})'"
 }

@@ -1,4 +1,6 @@
-import ./scenes { frames, pin_box, recording_of, still_mask, window_at }
+import csv
+import ./mask { mask_boxes }
+import ./scenes { Scene, frames, pin_box, recording_of, still_mask, window_at }
 
 fn example() -> Project {
   var mask = Mask { ..still_mask(pin_box, frames(1, 11)), name: `The "PIN", hidden` }
@@ -34,4 +36,39 @@ test "JSON has the ranges, keyframes and leaks, but no private value" {
   expect mask.keyframes.last() == KeyframeEntry { frame: 7, box: last_box }
   expect mask.holds.last() == HoldEntry { frames: frames(7, 11), box: last_box }
   expect text.contains(`"width": 960`) and not text.contains("1234")
+}
+
+// The first frame, last frame, x, y, width and height of each box in a file.
+fn read_boxes(format: Format, text: Str) -> List<List<Int>> {
+  match format {
+    :json => json.decode<Report>(text).masks.flat_map(mask => mask.holds).map(hold => {
+      (span, box) = (hold.frames, hold.box)
+      numbers: List<Int> = [span.first, span.last, box.x, box.y, box.width, box.height]
+      numbers
+    })
+    :csv => csv.rows(text, ',')[1..].map(cells => cells[1..].filter_map(cell => cell.to_int()))
+    :ffmpeg => text.lines().map(line => {
+      words = line.replace("=", ",").replace(":", ",").replace(")", ",").split(',').list()
+      numbers = words.filter_map(word => word.to_int())
+      numbers[4..] + numbers[..4]
+    })
+  }
+}
+
+test "each export, read back, has every mask's box on every frame" (scene: Scene, name: Text) {
+  masks = scene.all_masks().map(mask => Mask { ..mask, name })
+  for format in Format.all {
+    rows = read_boxes(format, format.write(Project(scene.recording(), masks)))
+    expect rows.all(row => 0 <= row[0] <= row[1] <= 11 and row[4] > 0 and row[5] > 0)
+    for frame in 0..12 {
+      drawn = rows.filter(row => row[0] <= frame <= row[1])
+      expect drawn.map(row => Rect(row[2], row[3], row[4], row[5])) == mask_boxes(masks, frame)
+    }
+  }
+}
+
+test "no export depends on a private value's letters" {
+  var other = example()
+  other.change_window(1, window => window.rows[0].value = "WXYZ")
+  for format in Format.all { expect format.write(other) == format.write(example()) }
 }

@@ -17,3 +17,21 @@ test "an export warns of leaks, and has the masks as they are now" {
   expect files[0].text().contains(`"field": "Address"`)
   expect files[1].text().lines().has(`"Card mask 2",240,299,155,311,193,34`)
 }
+
+test "each download runs from the first mask to the last" {
+  tab = open_tab("/")
+  tab.click("Export")
+  for format in ["JSON", "CSV", "FFmpeg"] {
+    tab.click(format)
+    tab.click("Download")
+  }
+
+  files = tab.downloads().map(file => file.text())
+  (report, rows, filter) = (files[0].lines(), files[1].lines(), files[2].lines())
+  expect report.count(line => line.contains(`"name":`)) == 5
+  expect report.count(line => line.contains(`"field":`)) == 5
+  expect rows[1] == `"Name mask",0,40,155,275,148,34`
+  expect rows.last() == `"Phone mask",20,150,663,115,157,34`
+  expect filter.size == rows.size - 1
+  expect filter.last() == "drawbox=x=663:y=115:w=157:h=34:c=black:t=fill:enable='between(n,20,150)'"
+}
