@@ -32,10 +32,18 @@ pub spec fn Fix.closes(self, recording: Recording, masks: [Mask], leak: Leak) ->
 // it replaces, and on each it keeps close to the field and to where that mask was. The limits are
 // README.md's, so that they don't follow the constants that proposals are made with.
 pub spec fn Fix.is_snug(self, recording: Recording, masks: [Mask], leak: Leak) -> Bool {
-  every frame in @mask.span.first..=@mask.span.last {
-    gap = if leak.span.has(frame) { 8 } else { 2 }
-    @room(recording, masks, leak, frame) is some(room) and @mask.box_at(frame).is_within(gap, room)
-  }
+  every frame in @mask.span.first..=@mask.span.last { @is_snug_on(recording, masks, leak, frame) }
+}
+
+pub spec fn Fix.is_snug_on(
+  self,
+  recording: Recording,
+  masks: [Mask],
+  leak: Leak,
+  frame: Int,
+) -> Bool {
+  gap = if leak.span.has(frame) { 8 } else { 2 }
+  @room(recording, masks, leak, frame) is some(room) and @mask.box_at(frame).is_within(gap, room)
 }
 
 // The box round the field if it's leaking, and round the mask that's replaced if it's on.
@@ -73,18 +81,18 @@ pub fn accept(edit masks: List<Mask>, fix: Fix) -> ignorable Bool {
   claim keeps_cover(old masks, masks)
   claim result == fix.only_adds_to(old masks)
   claim if result { masks.has(fix.mask) } else { identical(masks, old masks) }
-
-  // It changes or adds that one mask, and no other.
-  claim if result {
-    match fix.replaces {
-      some(at) => identical(masks, (old masks).with_item_at(at, fix.mask))
-      none => identical(masks, old masks + [fix.mask])
-    }
-  }
+  claim if result { fix.is_the_only_change(old masks, masks) }
 
   if not fix.only_adds_to(masks) { return false }
   if fix.replaces is some(at) { masks[at] = fix.mask } else { masks.push(fix.mask) }
   true
+}
+
+pub spec fn Fix.is_the_only_change(self, before: [Mask], after: [Mask]) -> Bool {
+  match @replaces {
+    some(at) => at < before.size and identical(after, before.with_item_at(at, @mask))
+    none => identical(after, before + [@mask])
+  }
 }
 
 // How many more pixels the fix hides, on the frame where it adds the most.

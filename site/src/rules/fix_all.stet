@@ -11,9 +11,7 @@ pub fn fix_all(recording: Recording, edit masks: List<Mask>) {
   claim terminates
   claim keeps_cover(old masks, masks)
   claim if lie_within(old masks, recording.frames) { lie_within(masks, recording.frames) }
-  claim every field: Field {
-    if recording.is_private(field) { is_sealed(recording, masks, field, recording.whole()) }
-  }
+  claim is_all_sealed(recording, masks)
 
   for field in recording.private_fields() { fix_field(recording, edit masks, field) }
 }
@@ -45,6 +43,12 @@ fn fix_leak(recording: Recording, edit masks: List<Mask>, leak: Leak) {
 
   fixes = propose(recording, masks, leak)
   accept(edit masks, fixes[0])
+}
+
+pub spec fn is_all_sealed(recording: Recording, masks: [Mask]) -> Bool {
+  every field: Field {
+    if recording.is_private(field) { is_sealed(recording, masks, field, recording.whole()) }
+  }
 }
 
 spec fn is_sealed(recording: Recording, masks: [Mask], field: Field, span: Span) -> Bool {

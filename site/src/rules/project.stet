@@ -1,7 +1,7 @@
 // A recording, with the masks that have been put on it.
 import json { Json }
 import ./fix { Fix, accept, keeps_cover }
-import ./fix_all { fix_all }
+import ./fix_all { fix_all, is_all_sealed }
 import ./mask { Mask, lie_within, unused_id }
 import ./recording { MockWindow, Recording }
 import ./rect { KeyRect }
@@ -43,12 +43,18 @@ pub fn Project.change_mask(edit self, id: Int, change: fn(edit Mask)) {
 pub fn Project.accept(edit self, fix: Fix) {
   require fix.mask.lies_within(@recording.frames)
   claim @recording == old @recording and keeps_cover(old @masks, @masks)
+  claim if fix.only_adds_to(old @masks) {
+    fix.is_the_only_change(old @masks, @masks)
+  } else {
+    identical(self, old self)
+  }
 
   accept(edit @masks, fix)
 }
 
 pub fn Project.fix_all(edit self) {
   claim @recording == old @recording and keeps_cover(old @masks, @masks)
+  claim is_all_sealed(@recording, @masks)
 
   fix_all(@recording, edit @masks)
 }

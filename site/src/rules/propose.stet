@@ -54,6 +54,11 @@ fn new_mask(recording: Recording, masks: [Mask], leak: Leak) -> Fix {
     path: fit(Track(opening.frame, opening.ideal), targets),
   }
 
+  // Each frame has a target, which keeps the mask near the field.
+  prove if leak.is_open(recording, masks) {
+    every frame in leak.span.first..=leak.span.last { targets.any(target => target.frame == frame) }
+  }
+
   Fix { mask, replaces: none }
 }
 
@@ -72,6 +77,11 @@ fn stretch(recording: Recording, masks: [Mask], leak: Leak, at: Size) -> Fix {
   span = before.span.joined(leak.span)
   fix = Fix { mask: Mask { ..before, span, path: fit(before.path, targets) }, replaces: at }
 
+  // The held targets keep all that the mask covered.
+  prove every frame in before.span.first..=before.span.last {
+    asks_for(targets, frame, before.box_at(frame))
+  }
+
   // Each frame has a target, which keeps the mask near its room.
   prove if leak.is_open(recording, masks) {
     every frame in span.first..=span.last { targets.any(target => target.frame == frame) }
@@ -82,6 +92,8 @@ fn stretch(recording: Recording, masks: [Mask], leak: Leak, at: Size) -> Fix {
     fix.room(recording, masks, leak, target.frame) is some(room)
       and target.ideal.is_within(gap - target.slack, room)
   }
+
+  prove every target in targets { fix.is_snug_on(recording, masks, leak, target.frame) }
 
   fix
 }
