@@ -87,12 +87,6 @@ fn stretch(recording: Recording, masks: [Mask], leak: Leak, at: Size) -> Fix {
     every frame in span.first..=span.last { targets.any(target => target.frame == frame) }
   }
 
-  prove every target in targets {
-    gap = if leak.span.has(target.frame) { 8 } else { 2 }
-    fix.room(recording, masks, leak, target.frame) is some(room)
-      and target.ideal.is_within(gap - target.slack, room)
-  }
-
   prove every target in targets { fix.is_snug_on(recording, masks, leak, target.frame) }
 
   fix

@@ -60,10 +60,6 @@ pub fn Recording.private_fields(self) -> List<Field> {
     invariant every field in fields { field.window < window }
 
     for row in 0..@windows[window].rows.size {
-      invariant every field in fields {
-        field.window < window or (field.window == window and field.row < row)
-      }
-
       if @windows[window].rows[row].is_private { fields.push(Field { window, row }) }
     }
   }
