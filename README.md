@@ -7,9 +7,10 @@ what leaks, and proposes keyframes that close each leak.
 It's a web page with no server, written in Stet. Stet's pages are experimental, and this one has
 been tried only in Chromium.
 
-    stet run --watch    # serves the page, and prints its address
-    stet test           # runs the tests
-    stet prove          # proves the claims
+    stet run --watch      # serves the page, and prints its address
+    stet test             # runs the tests
+    stet test --scripts   # also compares screenshots with the audit, which needs Python 3
+    stet prove            # proves the claims
 
 ## Using it
 
@@ -34,12 +35,16 @@ The brief leaves these open, and they were decided so:
 
 - "Something" in the third rule means *any pixel on any frame*, since a mask may hide a thing that
   nobody marked. So a fix can enlarge, lengthen or add a mask, but never shifts one.
+- A fix mustn't black out the video. Its mask has only the frames of the leak and of the mask that
+  it stretches. During the leak, it keeps within 8 pixels of the smallest box round the field and
+  that mask, which is large if they're far apart. On other frames, no edge moves by more than 2.
 - A field is the whole tinted box round its text. It's visible where it's on the screen, inside its
   open window, below the title bar and behind no open window. Several masks may share its cover.
 - The screen is 960 by 540 pixels, at 30 frames a second. Frames count from 0, and a range includes
   both ends. A recording's length is fixed, and its windows keep one order throughout.
 - Windows ease between keyframes. Masks move at a steady speed, with their edges rounded outward.
-- A mask that you draw lasts for the whole recording until you trim it.
+- A mask that you draw lasts for the whole recording until you trim it. A mask's box has at least
+  one pixel, though it may be off the screen. Its frames and keyframes lie within the recording.
 - An export with leaks is allowed, with a warning. It never includes a field's value.
 - Each recording's edits are saved in the browser. Undo is forgotten on a reload, on opening another
   recording, and when another tab makes a change.
@@ -47,27 +52,52 @@ The brief leaves these open, and they were decided so:
 ## What's proved
 
 These are claims in site/src/rules. They hold for every recording and set of masks, in each call
-that returns.
+that returns. Most of that code isn't proved free of panics.
 
-- Every private field gets a verdict, and one that's called safe has each of its visible pixels
-  under a mask on each frame (audit.stet).
-- A frame is in one of a field's leaks exactly when a pixel of that field shows on it. Those leaks
-  are in order, and no two of them touch (audit.stet, span.stet).
-- After a fix is accepted, or all are, each pixel that was masked on a frame still is (fix.stet,
-  fix_all.stet). `accept` checks this on every call, and refuses a fix that has gone stale.
-- A leak gets at least one proposal, and each fresh proposal passes that check and closes the whole
-  leak (propose.stet). After *Fix all*, no private field leaks on any frame (fix_all.stet).
-- The still boxes that an export is written from have just a mask's frames, and on each the box
-  that was checked (holds.stet).
+- **Safe means covered.** Every private field gets one verdict, and one that's called safe has each
+  of its visible pixels under a mask on each frame (audit.stet).
+- **The list of leaks is exact.** A field is listed for a frame just when it's private and a pixel
+  of it shows. No leak is repeated or split, and they're in the order that they begin (audit.stet).
+- **Masks and windows are where their keyframes put them.** Between two keyframes, a mask is rounded
+  outward from its steady path by less than a pixel, and a window is less than a pixel from its
+  curve (mask.stet, recording.stet). Setting or removing a keyframe changes no other (track.stet).
+- **A fix never uncovers.** After one is accepted, or all are, each pixel that was masked on a frame
+  still is. Accepting one changes or adds its own mask, and no other (project.stet).
+- **A fix closes its leak, and keeps close to it.** A leak gets at least one proposal. Each fresh
+  one can be accepted, closes the whole leak and keeps to the limits above (propose.stet). After
+  *Fix all*, no private field leaks on any frame (project.stet).
+- **The searches end,** both for a leak's proposals and in *Fix all* (propose.stet, fix_all.stet).
+- **An export loses nothing.** The text of each format has every mask, as boxes that hide just the
+  pixels that the audit took as masked, on just those frames. Each box has a width and a height
+  above 0. The JSON also has every keyframe, and the exact list of leaks (exports.stet).
+- **Masks stay in shape.** A box between two keyframes is never empty (mask.stet), and no proposal
+  or *Fix all* takes a mask past the end of the recording (propose.stet, fix_all.stet).
+
+## What's checked as it runs
+
+- `accept` checks on every call that a fix takes no cover away, and refuses a stale one that
+  would.
+- A keyframe's box is checked to have a pixel when it's set. A mask is checked to lie within the
+  recording whenever one is added, edited or accepted. The controls keep to both rules, so a failure
+  is a bug, and ends that edit with nothing changed. It's proved that no code gets round the second
+  check (project.stet).
+- Saved work is checked for both as it's read, and all of it is set aside if it fails.
 
 ## What's only tested
 
-- Where a window, a field or a mask is on a frame. The claims, the audit and the drawing all share
-  those functions, so the proofs take their answers as given.
-- That the search for keyframes ends, adds few of them and ranks its proposals well.
-- The pixel counts, the joining of all the fields' leaks into one list, and the text of the exports.
-  The FFmpeg filter is compared with expected text, and hasn't been run through FFmpeg.
-- All that the page does: drawing, dragging, keys, Undo and saving.
+- Where a field's box and a title bar are in a window. The claims, the audit and the drawing share
+  those measures, so the proofs take them as given.
+- That the picture shows nothing that the audit calls hidden. test/picture.sh takes screenshots of a
+  frame as posted, with two sets of private values, and they may differ only in exposed pixels. It
+  tries each way that a field can be cut off, and a frame of each sample, at full size only.
+- That a fix adds few keyframes, that proposals are ranked well, and that *Fix all* adds no more
+  than accepting each best proposal in turn would.
+- The pixel counts.
+- That other programs read the exports as they're meant, and that none depends on a private value's
+  letters. The proofs take the layout of a CSV row and of a filter as given. Tests read all three
+  formats back, but the filter hasn't been run through FFmpeg.
+- All that the page does: showing and counting the list of leaks, downloading, drawing, dragging,
+  keys, Undo, saving, and reading work that the first release saved.
 
 ## The code
 
