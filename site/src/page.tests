@@ -11,6 +11,8 @@ pub fn listed_leaks(tab: BrowserTab) -> List<Text> { tab.texts(css(".leaks .summ
 
 pub fn verdict(tab: BrowserTab) -> Text { tab.texts(css(".verdict h2, .verdict p")).join(": ") }
 
+pub fn mask_count(tab: BrowserTab) -> Int { tab.count(css("[aria-label^='Lane of']")) }
+
 pub fn seek(tab: BrowserTab, frame: Int) { tab.type("Playhead", "{frame}") }
 
 pub fn enter(tab: BrowserTab, field: Str, text: Str) {

@@ -1,5 +1,5 @@
 import test_tabs { css, open_tab }
-import ../page { choose }
+import ../page { choose, mask_count }
 
 with test_tabs
 
@@ -11,4 +11,40 @@ test "opening a recording in another tab doesn't change what this one exports" {
   one.click("Download")
   expect one.downloads()[0].text().contains(`"recording": "Refunding an order"`)
   expect one.is_enabled(css("[aria-label=Undo]"))
+}
+
+type Step = open_refund | open_api_key | add_mask | undo
+
+// What one tab should have: its own recording, and its own steps to undo.
+data Desk { sample: Sample = :refund, added: Int = 0 }
+
+test "a tab changes only for an edit to the recording that it has open" (steps: [(Bool, Step); 8]) {
+  set_time_limit(120s)
+  tabs = [open_tab("/"), open_tab("/")]
+  var desks = [Desk {}, Desk {}]
+  var counts = Map.of(Sample.all, it => (it, Int(it.project().masks.size)))
+  for (is_second, step) in steps {
+    (at, other) = (Int(is_second), Int(not is_second))
+    current = desks[at].sample
+    match step {
+      :open_refund | :open_api_key => {
+        chosen = if step == :open_refund { Sample.refund } else { Sample.api_key }
+        choose(tabs[at], chosen.title)
+        if chosen != current { desks[at] = Desk { sample: chosen } }
+      }
+      :add_mask | :undo => {
+        tabs[at].press(if step == :undo { "ctrl+z" } else { "m" })
+        gain = if step == :undo { -min(desks[at].added, 1) } else { 1 }
+        counts.get_or_insert(current, 0) += gain
+        desks[at].added += gain
+        if gain != 0 and desks[other].sample == current { desks[other].added = 0 }
+      }
+    }
+
+    for i, tab in tabs {
+      expect tab.texts(css(".chooser")) == [desks[i].sample.title]
+      expect counts.get(desks[i].sample) == mask_count(tab)
+      expect tab.is_enabled("Undo") == (desks[i].added > 0)
+    }
+  }
 }
