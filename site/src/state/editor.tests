@@ -1,3 +1,4 @@
+import random
 import test_tabs { css, open_tab }
 import ../page { choose, mask_count }
 
@@ -18,14 +19,15 @@ type Step = open_refund | open_api_key | add_mask | undo
 // What one tab should have: its own recording, and its own steps to undo.
 data Desk { sample: Sample = :refund, added: Int = 0 }
 
-test "a tab changes only for an edit to the recording that it has open" (steps: [(Bool, Step); 8]) {
+test "a tab changes only for an edit to the recording that it has open" {
   set_time_limit(120s)
+  var rng = random.new(each(1, 2, 3))
   tabs = [open_tab("/"), open_tab("/")]
   var desks = [Desk {}, Desk {}]
   var counts = Map.of(Sample.all, it => (it, Int(it.project().masks.size)))
-  for (is_second, step) in steps {
-    (at, other) = (Int(is_second), Int(not is_second))
-    current = desks[at].sample
+  for _ in 0..40 {
+    (at, step) = (rng.below(2), Step.all[rng.below(Step.all.size)])
+    (other, current) = (1 - at, desks[at].sample)
     match step {
       :open_refund | :open_api_key => {
         chosen = if step == :open_refund { Sample.refund } else { Sample.api_key }
