@@ -46,8 +46,8 @@ The brief leaves these open, and they were decided so:
 - A mask that you draw lasts for the whole recording until you trim it. A mask's box has at least
   one pixel, though it may be off the screen. Its frames and keyframes lie within the recording.
 - An export with leaks is allowed, with a warning. It never includes a field's value.
-- Each recording's edits are saved in the browser. Undo is forgotten on a reload, on opening another
-  recording, and when another tab makes a change.
+- Each recording's edits are saved in the browser, and each tab has its own recording open. Undo is
+  forgotten on a reload, on opening another recording, and when another tab changes this one.
 
 ## What's proved
 

@@ -10,12 +10,14 @@ import ../samples/samples { Sample }
 data Work { edited: Map<Sample, Project> = Map() }
 Work is Json { is_saved = true }
 
-live work = storage.slot("work", Work {}, on.outside_change: forget_history())
-live opened = storage.slot("sample", Sample.refund, on.outside_change: forget_history())
+live work = storage.slot("work", Work {}, on.outside_change: hear_other_tab())
+
+// A tab starts on the recording that was opened last, and from then on has its own.
+live last_opened = storage.slot("sample", Sample.refund)
+pub var sample = @last_opened.value
+
 var dragged: Project? = none
 var history = undo.History<Project>.new(max_steps: 200)
-
-pub live sample: Sample = @opened.value
 
 // The project as it is without the drag that's under way.
 pub live settled: Project = @work.value.edited.get(@sample) else @sample.project()
@@ -28,22 +30,32 @@ pub live is_dragging = @dragged is not none
 pub live can_undo = @history.can_undo()
 pub live can_redo = @history.can_redo()
 
+// The project as this tab last left it, which is the one that Undo goes back from.
+var last_known = @settled
+
 // Any change ends a drag, which was begun on a project that's no longer there.
 fn settle(changed: Project) {
   cancel_drag()
   edited_sample = @sample
   @work.change(it => it.edited[edited_sample] = changed)
+  @last_known = changed
+}
+
+fn hear_other_tab() {
+  if @settled != @last_known { forget_history() }
 }
 
 fn forget_history() {
   cancel_drag()
   @history.clear()
+  @last_known = @settled
 }
 
 pub fn open(chosen: Sample) {
   if chosen == @sample { return }
+  @sample = chosen
+  @last_opened.set(chosen)
   forget_history()
-  @opened.set(chosen)
 }
 
 pub fn start_over() {
