@@ -9,7 +9,7 @@ been tried only in Chromium.
 
     stet run --watch      # serves the page, and prints its address
     stet test             # runs the tests
-    stet test --scripts   # also compares screenshots with the audit, which needs Python 3
+    stet test --scripts   # also compares screenshots and kills a browser, which needs Python 3
     stet prove            # proves the claims
 
 ## Using it
@@ -97,7 +97,8 @@ that returns. Most of that code isn't proved free of panics.
   letters. The proofs take the layout of a CSV row and of a filter as given. Tests read all three
   formats back, but the filter hasn't been run through FFmpeg.
 - All that the page does: showing and counting the list of leaks, downloading, drawing, dragging,
-  keys, Undo, saving, and reading work that the first release saved.
+  keys, Undo, saving, and reading work that the first release saved. test/crash.py kills Chromium,
+  and finds the work again.
 
 ## The code
 

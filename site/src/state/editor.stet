@@ -10,7 +10,10 @@ import ../samples/samples { Sample }
 data Work { edited: Map<Sample, Project> = Map() }
 Work is Json { is_saved = true }
 
-live work = storage.slot("work", Work {}, on.outside_change: hear_other_tab())
+// Work is kept in :unsent, which outlasts a crash. Until there's some there, what an earlier
+// release left in :local stands in.
+live earlier = storage.slot("work", Work {}, on.outside_change: hear_other_tab())
+live work = storage.slot("work", @earlier.value, area: :unsent, on.outside_change: hear_other_tab())
 
 // A tab starts on the recording that was opened last, and from then on has its own.
 live last_opened = storage.slot("sample", Sample.refund)

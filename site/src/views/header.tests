@@ -43,7 +43,7 @@ test "the work goes on when the browser can't save it" {
 test "damaged work is set aside" {
   tab = open_tab("/")
   tab.click("Fix all")
-  saved = tab.stored(:local, "work") else panic("it was saved")
+  saved = tab.stored(:unsent, "work") else panic("it was saved")
   (sound, damaged) = each(
     (`"frame":85`, `"frame":1`),       // Keyframes are out of order.
     (`"right":303`, `"right":155`),    // A box is empty.
@@ -51,7 +51,7 @@ test "damaged work is set aside" {
     (`"last":199`, `"last":300`),      // A mask outlasts the recording.
     (`"frame":241`, `"frame":300`),    // So does a keyframe.
   )
-  tab.store(:local, "work", saved.replace(sound, damaged))
+  tab.store(:unsent, "work", saved.replace(sound, damaged))
   tab.reload()
   expect listed_leaks(tab).size == 5
 }
@@ -61,6 +61,14 @@ const first_release_work: Str = embed "../samples/first_release_work.json"
 test "work that the first release saved is still there" {
   tab = open_tab("/")
   tab.store(:local, "work", first_release_work)
+
+  // An edit to another recording saves everything in its new place.
+  if each(false, true) {
+    tab.click("Fix all")
+    tab.store(:local, "work", none)
+    tab.reload()
+  }
+
   choose(tab, "Your own recording")
   expect verdict(tab) == "Every private field is safe: 2 of 2 fields safe on all 300 frames"
 }

@@ -23,7 +23,7 @@ with test_tabs, Screenshots = process("./screenshots.py")
 // steps and a resize at the end, which repaints the whole stage.
 fn photograph(name: Str, project: Project, frame: Int) -> Rect {
   tab = open_tab("/", browser: name)
-  tab.store(:local, "work", `{"edited":[["refund",` + json.encode(project) + `]]}`)
+  tab.store(:unsent, "work", `{"edited":[["refund",` + json.encode(project) + `]]}`)
   tab.click("As posted")
   seek(tab, frame)
 
