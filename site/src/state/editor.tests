@@ -1,5 +1,5 @@
 import random
-import test_tabs { css, open_tab }
+import test_tabs { BrowserTab, css, open_tab }
 import ../page { choose, mask_count }
 
 with test_tabs
@@ -49,4 +49,21 @@ test "a tab changes only for an edit to the recording that it has open" {
       expect tab.is_enabled("Undo") == (desks[i].added > 0)
     }
   }
+}
+
+// Another tab saves a sixth mask while this one is frozen, so that it doesn't hear.
+fn miss_a_new_mask(tab: BrowserTab) -> Text {
+  elsewhere = open_tab("/", browser: "elsewhere")
+  elsewhere.press("m")
+  saved = elsewhere.stored(:unsent, "work") else panic("it was saved")
+  tab.store(:unsent, "work", saved, is_heard: false)
+  saved
+}
+
+test "a tab that slept through another's edit doesn't erase it" {
+  tab = open_tab("/")
+  _ = miss_a_new_mask(tab)
+  tab.click("Accept: Stretch Email mask")
+  tab.reload()
+  expect mask_count(tab) == 6
 }
