@@ -1,6 +1,6 @@
 import random
-import test_tabs { BrowserTab, css, open_tab }
-import ../page { choose, mask_count }
+import test_tabs { BrowserTab, css, open_tab, role }
+import ../page { choose, enter, listed_leaks, mask_count }
 
 with test_tabs
 
@@ -65,5 +65,62 @@ test "a tab that slept through another's edit doesn't erase it" {
   _ = miss_a_new_mask(tab)
   tab.click("Accept: Stretch Email mask")
   tab.reload()
+  expect mask_count(tab) == 6
+}
+
+type Edit = fix_all | add | delete | rename | draw | undo | redo | start_over | add_window
+
+fn make(tab: BrowserTab, kind: Edit) {
+  match kind {
+    :fix_all => {
+      tab.click(role(:tab, "Leaks"))
+      tab.click("Fix all")
+    }
+    :add => tab.press("m")
+    :delete => tab.press("delete")
+    :rename => enter(tab, role(:field, "Name"), "Mobile")
+    :draw => page.drag(tab, (700, 450), (800, 500))
+    :undo => tab.click("Undo")
+    :redo => tab.click("Redo")
+    :start_over => choose(tab, "Start this recording over")
+    :add_window => {
+      tab.click(role(:tab, "Recording"))
+      tab.click("Add window")
+      tab.click(role(:menuitem, "Terminal"))
+      tab.click(role(:tab, "Masks"))
+    }
+  }
+}
+
+// A tab with a mask selected, and a step to undo and one to redo.
+fn busy_tab() -> BrowserTab {
+  tab = open_tab("/")
+  tab.click("Select Phone mask")
+  for x in ["600", "610"] { enter(tab, "X", x) }
+  tab.click("Undo")
+  tab
+}
+
+test "no edit is saved over work that the tab hasn't seen, and it says so and catches up" {
+  set_time_limit(120s)
+  tab = busy_tab()
+  saved = miss_a_new_mask(tab)
+  make(tab, Edit.all[each(0..Edit.all.size)])
+  expect tab.stored(:unsent, "work") == saved
+  expect tab.has_text(css("body"), "Another tab has changed this recording")
+  expect not tab.has_text(css("body"), "Closed")
+  expect mask_count(tab) == 6 and tab.is_disabled("Undo") and tab.is_disabled("Redo")
+
+  make(tab, :fix_all)
+  expect tab.has_text(css("body"), "Closed") and listed_leaks(tab).is_empty()
+}
+
+test "work on another recording that a tab hasn't seen is kept, and stops nothing" {
+  tab = open_tab("/")
+  choose(tab, "Rotating an API key")
+  _ = miss_a_new_mask(tab)
+  tab.press("m")
+  expect mask_count(tab) == 1 and tab.is_enabled("Undo")
+  choose(tab, "Refunding an order")
   expect mask_count(tab) == 6
 }
