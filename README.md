@@ -47,7 +47,8 @@ The brief leaves these open, and they were decided so:
   one pixel, though it may be off the screen. Its frames and keyframes lie within the recording.
 - An export with leaks is allowed, with a warning. It never includes a field's value.
 - Each recording's edits are saved in the browser, and each tab has its own recording open. Undo is
-  forgotten on a reload, on opening another recording, and when another tab changes this one.
+  forgotten on a reload, on opening another recording, and when another tab changes this one. If a
+  tab has slept through such a change, its next edit is refused, and it shows the newer work.
 
 ## What's proved
 

@@ -2,6 +2,7 @@
 import json { Json }
 import storage
 import extra/undo
+import widgets/toasts
 import ../rules/audit { judge_all, leaks_in_order }
 import ../rules/project { Project }
 import ../samples/samples { Sample }
@@ -9,6 +10,8 @@ import ../samples/samples { Sample }
 // Each sample keeps its own edits, so opening another loses nothing.
 data Work { edited: Map<Sample, Project> = Map() }
 Work is Json { is_saved = true }
+
+fn Work.project(self, chosen: Sample) -> Project { @edited.get(chosen) else chosen.project() }
 
 // Work is kept in :unsent, which outlasts a crash. Until there's some there, what an earlier
 // release left in :local stands in.
@@ -23,7 +26,7 @@ var dragged: Project? = none
 var history = undo.History<Project>.new(max_steps: 200)
 
 // The project as it is without the drag that's under way.
-pub live settled: Project = @work.value.edited.get(@sample) else @sample.project()
+pub live settled: Project = @work.value.project(@sample)
 pub live project: Project = @dragged else @settled
 pub live recording = @project.recording
 pub live masks = @project.masks
@@ -37,11 +40,27 @@ pub live can_redo = @history.can_redo()
 var last_known = @settled
 
 // Any change ends a drag, which was begun on a project that's no longer there.
-fn settle(changed: Project) {
+// A tab that was frozen may have missed another's save. Its change is then dropped, since saving it
+// would erase that work, and this returns false.
+fn settle(changed: Project) -> ignorable Bool {
   cancel_drag()
-  edited_sample = @sample
-  @work.change(it => it.edited[edited_sample] = changed)
-  @last_known = changed
+  (edited_sample, seen) = (@sample, @settled)
+  is_kept = @work.change(newest => {
+    if newest.project(edited_sample) != seen { return false }
+    newest.edited[edited_sample] = changed
+    true
+  })
+
+  @last_known = @settled
+  if not is_kept {
+    forget_history()
+    toasts.show(
+      "Another tab has changed this recording. Look it over, and try again.",
+      kind: :warning,
+    )
+  }
+
+  is_kept
 }
 
 fn hear_other_tab() {
@@ -66,11 +85,11 @@ pub fn start_over() {
   change(it => it = copy original)
 }
 
-// Makes a change as one step of Undo.
-pub fn change(make_change: fn(edit Project)) {
+// Makes a change as one step of Undo. Returns false if it was dropped.
+pub fn change(make_change: fn(edit Project)) -> ignorable Bool {
   var changed = copy @settled
   make_change(edit changed)
-  if changed == @settled { return }
+  if changed == @settled { return true }
   @history.record(@settled)
   settle(changed)
 }

@@ -23,6 +23,6 @@ pub fn accept_one(proposal: Fix) { editor.change(project => project.accept(propo
 
 pub fn accept_all() {
   count = editor.leaks.size
-  editor.change(project => project.fix_all())
+  if not editor.change(project => project.fix_all()) { return }
   toasts.show("Closed {count.with_noun("leak", "leaks")}.", kind: :success)
 }

@@ -35,8 +35,17 @@ test "two tabs build on each other's work, and neither can undo the other's" {
 
 test "the work goes on when the browser can't save it" {
   tab = open_tab("/")
+  if each(false, true) { tab.click("Accept: Stretch Email mask") }
   tab.set_storage_full(true)
   tab.click("Fix all")
+  expect listed_leaks(tab).is_empty()
+
+  // The next change builds on the one that wasn't saved, and saves both once there's room.
+  tab.click("Undo")
+  tab.click("Redo")
+  tab.set_storage_full(false)
+  tab.press("m")
+  tab.reload()
   expect listed_leaks(tab).is_empty()
 }
 
