@@ -1,4 +1,4 @@
-import test_tabs { open_tab }
+import test_tabs { css, open_tab }
 import ../page { choose, listed_leaks, verdict }
 
 with test_tabs
@@ -80,4 +80,12 @@ test "work that the first release saved is still there" {
 
   choose(tab, "Your own recording")
   expect verdict(tab) == "Every private field is safe: 2 of 2 fields safe on all 300 frames"
+}
+
+test "the page says when saved work can't be read" {
+  tab = open_tab("/")
+  tab.click("Fix all")
+  tab.store(:unsent, "work", `{"edited":[["refund"`)
+  tab.reload()
+  expect tab.has_text(css("body"), "Your saved work can't be read")
 }
