@@ -1,4 +1,4 @@
-import test_tabs { css, open_tab }
+import test_tabs { BrowserTab, TabStorageArea, css, open_tab }
 import ../page { choose, listed_leaks, verdict }
 
 with test_tabs
@@ -49,9 +49,15 @@ test "the work goes on when the browser can't save it" {
   expect listed_leaks(tab).is_empty()
 }
 
-test "damaged work is set aside" {
+fn says_unreadable(tab: BrowserTab) -> Bool {
+  tab.has_text(css("body"), "Your saved work can't be read")
+}
+
+test "damaged work is reported until an edit sets it aside, whichever release saved it" {
+  set_time_limit(120s)
   tab = open_tab("/")
   tab.click("Fix all")
+  expect not says_unreadable(tab)
   saved = tab.stored(:unsent, "work") else panic("it was saved")
   (sound, damaged) = each(
     (`"frame":85`, `"frame":1`),       // Keyframes are out of order.
@@ -60,9 +66,16 @@ test "damaged work is set aside" {
     (`"last":199`, `"last":300`),      // A mask outlasts the recording.
     (`"frame":241`, `"frame":300`),    // So does a keyframe.
   )
-  tab.store(:unsent, "work", saved.replace(sound, damaged))
+  (area, spare_key) = each((TabStorageArea.unsent, "work.unread"), (TabStorageArea.local, "work"))
+  tab.store(:unsent, "work", none)
+  tab.store(area, "work", saved.replace(sound, damaged))
   tab.reload()
   expect listed_leaks(tab).size == 5
+  expect says_unreadable(tab)
+
+  tab.press("m")
+  expect not says_unreadable(tab)
+  expect tab.stored(area, spare_key) == saved.replace(sound, damaged)
 }
 
 const first_release_work: Str = embed "../samples/first_release_work.json"
@@ -87,5 +100,5 @@ test "the page says when saved work can't be read" {
   tab.click("Fix all")
   tab.store(:unsent, "work", `{"edited":[["refund"`)
   tab.reload()
-  expect tab.has_text(css("body"), "Your saved work can't be read")
+  expect says_unreadable(tab)
 }
