@@ -82,7 +82,8 @@ that returns. Most of that code isn't proved free of panics.
   recording whenever one is added, edited or accepted. The controls keep to both rules, so a failure
   is a bug, and ends that edit with nothing changed. It's proved that no code gets round the second
   check (project.stet).
-- Saved work is checked for both as it's read, and all of it is set aside if it fails.
+- Saved work is checked for both as it's read, and the page says so if it fails. The next edit
+  then sets all of it aside, for all four recordings.
 
 ## What's only tested
 

@@ -17,6 +17,7 @@ fn Work.project(self, chosen: Sample) -> Project { @edited.get(chosen) else chos
 // release left in :local stands in.
 live earlier = storage.slot("work", Work {}, on.outside_change: hear_other_tab())
 live work = storage.slot("work", @earlier.value, area: :unsent, on.outside_change: hear_other_tab())
+pub live is_unreadable = @work.is_unreadable or (@work.found is none and @earlier.is_unreadable)
 
 // A tab starts on the recording that was opened last, and from then on has its own.
 live last_opened = storage.slot("sample", Sample.refund)

@@ -5,6 +5,8 @@ aside {
   border-left: 1px solid var(--border);
 }
 
+.unreadable { margin: 0; border-radius: 0; }
+
 .verdict {
   --tone: var(--muted-foreground);
   display: flex;
