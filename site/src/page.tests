@@ -36,3 +36,12 @@ pub fn choose(tab: BrowserTab, item: Str) {
   tab.click("Choose a recording")
   tab.click(item)
 }
+
+// Presses on a frame of a lane and moves along it by some frames, without letting go.
+pub fn pull_lane(tab: BrowserTab, lane: Str, from: F64, by: F64) {
+  track = css("[aria-label='Lane of {lane}'] .track")
+  frame_width = tab.bounding_box(track).width / 300.0
+  tab.point_at(track, from * frame_width, 11.0)
+  tab.pointer_down()
+  tab.point_at(track, (from + by) * frame_width, 11.0)
+}

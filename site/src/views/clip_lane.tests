@@ -1,14 +1,10 @@
-import test_tabs { BrowserTab, css, open_tab }
-import ../page { verdict }
+import test_tabs { BrowserTab, css, open_tab, role }
+import ../page { listed_leaks, pull_lane, verdict }
 
 with test_tabs
 
 fn slide(tab: BrowserTab, lane: Str, from: F64, by: F64) {
-  track = css("[aria-label='Lane of {lane}'] .track")
-  frame_width = tab.bounding_box(track).width / 300.0
-  tab.point_at(track, from * frame_width, 11.0)
-  tab.pointer_down()
-  tab.point_at(track, (from + by) * frame_width, 11.0)
+  pull_lane(tab, lane, from, by)
   tab.pointer_up()
 }
 
@@ -26,4 +22,13 @@ test "a keyframe is dragged to another frame, but not onto its neighbor" {
   expect tab.is_disabled("Undo")
   slide(tab, "Email mask", 85.5, -65.0)
   expect tab.texts(css(".keyframes button")) == ["20", "40", "Remove keyframe"]
+}
+
+test "a drag ends if its lane goes away" {
+  tab = open_tab("/")
+  tab.click(role(:tab, "Recording"))
+  pull_lane(tab, "Live chat", 17.0, 183.0)
+  tab.press("n")
+  tab.pointer_up()
+  expect listed_leaks(tab).has("Address frames 20–299 280 frames")
 }
