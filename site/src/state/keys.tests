@@ -1,5 +1,5 @@
-import test_tabs { css, open_tab, role }
-import ../page { pull, verdict }
+import test_tabs { BrowserTab, css, open_tab, role }
+import ../page { listed_leaks, pull, pull_lane, verdict }
 
 with test_tabs
 
@@ -41,4 +41,40 @@ test "a mask that's deleted or undone in the middle of a drag stays gone" {
   tab.point_at(css("#screen"), 540.0, 300.0)
   tab.pointer_up()
   expect tab.count(css(".masks > li")) == 5
+}
+
+type Held = mask | window | mask_lane | window_lane
+
+// Begins a drag that changes what leaks.
+fn hold(tab: BrowserTab, held: Held) {
+  if held is :window | :window_lane { tab.click(role(:tab, "Recording")) }
+  match held {
+    :mask | :window => pull(tab, (200, 275), (300, 275))
+    :mask_lane => pull_lane(tab, "Card mask 2", 237.0, -11.0)
+    :window_lane => pull_lane(tab, "Live chat", 17.0, 183.0)
+  }
+}
+
+fn leaks_now(tab: BrowserTab) -> List<Text> {
+  if tab.is_visible(role(:dialog)) { tab.click("Close") }
+  tab.click(role(:tab, "Leaks"))
+  listed_leaks(tab)
+}
+
+test "whatever key is pressed in a drag, what's judged after it is what was saved" {
+  set_time_limit(120s)
+  tab = open_tab("/")
+  hold(tab, Held.all[each(0..Held.all.size)])
+
+  // Each shortcut has a turn, and then a key that goes to another panel.
+  if Shortcut.all.get(each(0..=Shortcut.all.size)) is some(shortcut) {
+    tab.press(shortcut.keys.replace("mod", "ctrl"))
+  } else {
+    tab.press_in(role(:tab, "Masks"), "right")
+  }
+
+  tab.pointer_up()
+  shown = leaks_now(tab)
+  tab.reload()
+  expect leaks_now(tab) == shown
 }
