@@ -47,6 +47,14 @@ pub view ClipLane(
     if is_kept { editor.finish_drag() } else { editor.cancel_drag() }
   }
 
+  // A lane that goes away never hears the button come up, so it calls its drag off as it goes.
+  task watch_drag {
+    run while @hold is not none
+
+    on_exit(() => release(false))
+    await until @hold is none
+  }
+
   <Lane
     role="group"
     aria-label="Lane of {title}"
