@@ -61,3 +61,11 @@ test "a number that's left half entered doesn't land on another frame" {
   expect tab.texts(css(".keyframes button")) == ["20", "Add keyframe"]
   expect tab.value("X") == "600"
 }
+
+test "a number that's been typed is kept when a finger goes to the timeline" {
+  tab = open_tab("/")
+  tab.click(role(:img, "Phone mask, keyframe 20"))
+  tab.type("Width", "200")
+  tab.tap(css(".ruler .track"))
+  expect tab.value("Width") == "200"
+}
