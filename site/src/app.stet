@@ -1,3 +1,4 @@
+import browser
 import widgets/toasts
 import widgets/tooltips
 import ./state/keys
@@ -7,10 +8,18 @@ import ./views/stage { Stage }
 import ./views/timeline { Timeline }
 import ./views/transport { Transport }
 
+// A press on the stage or the timeline may take away the field that's being typed in. A mouse
+// leaves the field first, which enters what's in it, but a finger doesn't.
+fn leave_field_at_press(area: HTMLElement) {
+  area.on_pointerdown(_ => {
+    if document.active_element?.as<HTMLInputElement>() is some(field) { field.blur() }
+  }, capture: true)
+}
+
 view Page() {
   <div class="app dark" on.keydown={keys.press(event)}>
     <Header/>
-    <main>
+    <main on.mount={leave_field_at_press(element)}>
       <Stage/>
       <Transport/>
       <Timeline/>
