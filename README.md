@@ -70,7 +70,8 @@ that returns. Most of that code isn't proved free of panics.
 - **The searches end,** both for a leak's proposals and in *Fix all* (propose.stet, fix_all.stet).
 - **An export loses nothing.** The text of each format has every mask, as boxes that hide just the
   pixels that the audit took as masked, on just those frames. Each box has a width and a height
-  above 0. The JSON also has every keyframe, and the exact list of leaks (exports.stet).
+  above 0. The JSON also has every keyframe, the exact list of leaks, and the recording's title,
+  size, length and frame rate (exports.stet).
 - **Masks stay in shape.** A box between two keyframes is never empty (mask.stet), and no proposal
   or *Fix all* takes a mask past the end of the recording (propose.stet, fix_all.stet).
 

@@ -128,7 +128,12 @@ spec fn Report.describes(self, project: Project) -> Bool {
       })
   }
 
-  has_the_leaks and @frames == recording.whole() and describe(@masks, masks)
+  // A reader scales the boxes and times the frames by these, which are README.md's.
+  is_same_video = (@width, @height, @frame_rate) == (960, 540, 30)
+    and @recording == recording.title
+    and @frames == recording.whole()
+
+  is_same_video and has_the_leaks and describe(@masks, masks)
 }
 
 spec fn describe(entries: [MaskEntry], masks: [Mask]) -> Bool {
