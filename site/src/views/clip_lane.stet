@@ -48,11 +48,9 @@ pub view ClipLane(
   }
 
   // A lane that goes away never hears the button come up, so it calls its drag off as it goes.
-  task watch_drag {
-    run while @hold is not none
-
+  task release_on_removal {
     on_exit(() => release(false))
-    await until @hold is none
+    await until false
   }
 
   <Lane
