@@ -72,6 +72,9 @@ that returns. Most of that code isn't proved free of panics.
   pixels that the audit took as masked, on just those frames. Each box has a width and a height
   above 0. The JSON also has every keyframe, the exact list of leaks, and the recording's title,
   size, length and frame rate (exports.stet).
+- **An edit to one mask leaves the others alone.** That holds for adding, changing and deleting one,
+  where masks are told apart by their ids. Adding, deleting and fixing never give two masks the same
+  id (project.stet, propose.stet). The ids in saved work aren't checked.
 - **Masks stay in shape.** A box between two keyframes is never empty (mask.stet), and no proposal
   or *Fix all* takes a mask past the end of the recording (propose.stet, fix_all.stet).
 

@@ -1,7 +1,7 @@
 // A fix only ever adds cover. It doesn't move a mask off any pixel, since the moderator may have
 // put it there to hide something that nobody marked.
 import ./audit { Leak }
-import ./mask { Mask, is_covered, mask_boxes }
+import ./mask { Mask, have_own_ids, is_covered, mask_boxes }
 import ./recording { Recording, screen }
 import ./rect { KeyRect, Pixel, Rect }
 import ./region
@@ -56,6 +56,14 @@ pub spec fn Fix.room(self, recording: Recording, masks: [Mask], leak: Leak, fram
   if leak.span.has(frame) { recording.field_box(leak.field, frame) } else { none }
 }
 
+// A stretched mask keeps its id, and a new one has an id that's free.
+pub spec fn Fix.has_own_id(self, masks: [Mask]) -> Bool {
+  match @replaces {
+    some(at) => masks.get(at)?.id == @mask.id
+    none => every mask in masks { mask.id != @mask.id }
+  }
+}
+
 pub fn Fix.only_adds_to(self, masks: [Mask]) -> Bool {
   at = @replaces else return true
   before = masks.get(at) else return false
@@ -82,6 +90,7 @@ pub fn accept(edit masks: List<Mask>, fix: Fix) -> ignorable Bool {
   claim result == fix.only_adds_to(old masks)
   claim if result { masks.has(fix.mask) } else { identical(masks, old masks) }
   claim if result { fix.is_the_only_change(old masks, masks) }
+  claim if have_own_ids(old masks) and fix.has_own_id(old masks) { have_own_ids(masks) }
 
   if not fix.only_adds_to(masks) { return false }
   if fix.replaces is some(at) { masks[at] = fix.mask } else { masks.push(fix.mask) }

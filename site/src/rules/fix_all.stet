@@ -1,7 +1,7 @@
 // Closes every leak at once.
 import ./audit { Leak, is_leaking, judge }
 import ./fix { accept, keeps_cover }
-import ./mask { Mask, lie_within }
+import ./mask { Mask, have_own_ids, lie_within }
 import ./propose { propose }
 import ./recording { Field, Recording }
 import ./span { Span }
@@ -11,6 +11,7 @@ pub fn fix_all(recording: Recording, edit masks: List<Mask>) {
   claim terminates
   claim keeps_cover(old masks, masks)
   claim if lie_within(old masks, recording.frames) { lie_within(masks, recording.frames) }
+  claim if have_own_ids(old masks) { have_own_ids(masks) }
   claim is_all_sealed(recording, masks)
 
   for field in recording.private_fields() { fix_field(recording, edit masks, field) }
@@ -19,6 +20,7 @@ pub fn fix_all(recording: Recording, edit masks: List<Mask>) {
 fn fix_field(recording: Recording, edit masks: List<Mask>, field: Field) {
   claim keeps_cover(old masks, masks)
   claim if lie_within(old masks, recording.frames) { lie_within(masks, recording.frames) }
+  claim if have_own_ids(old masks) { have_own_ids(masks) }
   claim is_sealed(recording, masks, field, recording.whole())
 
   // A stretched mask may close some of the next leak too, so the field is judged afresh each time.
@@ -39,6 +41,7 @@ fn fix_leak(recording: Recording, edit masks: List<Mask>, leak: Leak) {
   proved require leak.is_open(recording, masks) and leak.span.last < recording.frames
   claim keeps_cover(old masks, masks)
   claim if lie_within(old masks, recording.frames) { lie_within(masks, recording.frames) }
+  claim if have_own_ids(old masks) { have_own_ids(masks) }
   claim is_sealed(recording, masks, leak.field, leak.span)
 
   fixes = propose(recording, masks, leak)

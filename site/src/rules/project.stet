@@ -2,7 +2,7 @@
 import json { Json }
 import ./fix { Fix, accept, keeps_cover }
 import ./fix_all { fix_all, is_all_sealed }
-import ./mask { Mask, lie_within, unused_id }
+import ./mask { Mask, have_own_ids, lie_within, unused_id }
 import ./recording { MockWindow, Recording }
 import ./rect { KeyRect }
 import ./span { Frame }
@@ -25,14 +25,24 @@ pub fn Project.mask(self, id: Int?) -> Mask? { @masks.first_where(mask => mask.i
 // A new mask lasts for the whole recording, which is the safe way to be wrong.
 pub fn Project.add_mask(edit self, frame: Frame, box: KeyRect) {
   require frame < @recording.frames
+  claim @masks.last() is some(added) and identical(@masks, old @masks + [added])
+  claim if have_own_ids(old @masks) { have_own_ids(@masks) }
 
   id = unused_id(@masks)
   @masks.push(Mask { id, name: "Mask {id}", span: @recording.whole(), path: Track(frame, box) })
 }
 
-pub fn Project.remove_mask(edit self, id: Int) { @masks.retain(mask => mask.id != id) }
+pub fn Project.remove_mask(edit self, id: Int) {
+  claim every mask in old @masks { @masks.has(mask) == (mask.id != id) }
+  claim if have_own_ids(old @masks) { have_own_ids(@masks) }
+
+  @masks.retain(mask => mask.id != id)
+}
 
 pub fn Project.change_mask(edit self, id: Int, change: fn(edit Mask)) {
+  claim @masks.size == old @masks.size
+  claim every i, mask in old @masks { mask.id == id or identical(@masks[i], mask) }
+
   at = @masks.find_where(mask => mask.id == id) else return
   var changed = copy @masks[at]
   change(edit changed)
@@ -49,12 +59,15 @@ pub fn Project.accept(edit self, fix: Fix) {
     identical(self, old self)
   }
 
+  claim if have_own_ids(old @masks) and fix.has_own_id(old @masks) { have_own_ids(@masks) }
+
   accept(edit @masks, fix)
 }
 
 pub fn Project.fix_all(edit self) {
   claim @recording == old @recording and keeps_cover(old @masks, @masks)
   claim is_all_sealed(@recording, @masks)
+  claim if have_own_ids(old @masks) { have_own_ids(@masks) }
 
   fix_all(@recording, edit @masks)
 }

@@ -19,7 +19,7 @@ pub fn propose(recording: Recording, masks: [Mask], leak: Leak) -> List<Fix> {
   claim terminates
   claim result.size > 0
   claim every fix in result {
-    fix.only_adds_to(masks) and fix.closes(recording, masks, leak)
+    fix.only_adds_to(masks) and fix.closes(recording, masks, leak) and fix.has_own_id(masks)
   }
 
   claim if leak.is_open(recording, masks) {
@@ -42,6 +42,7 @@ pub fn propose(recording: Recording, masks: [Mask], leak: Leak) -> List<Fix> {
 // A new mask that follows all that's in view of the field, for as long as the leak lasts.
 fn new_mask(recording: Recording, masks: [Mask], leak: Leak) -> Fix {
   claim result.replaces is none and result.closes(recording, masks, leak)
+  claim result.has_own_id(masks)
   claim if leak.is_open(recording, masks) { result.is_snug(recording, masks, leak) }
   claim if leak.span.last < recording.frames { result.mask.lies_within(recording.frames) }
 
@@ -65,7 +66,7 @@ fn new_mask(recording: Recording, masks: [Mask], leak: Leak) -> Fix {
 // The mask at this position, with the keyframes and frames that it needs to take in the leak too.
 fn stretch(recording: Recording, masks: [Mask], leak: Leak, at: Size) -> Fix {
   proved require at < masks.size and masks[at].span.touches(leak.span)
-  claim result.only_adds_to(masks)
+  claim result.only_adds_to(masks) and result.has_own_id(masks)
   claim result.closes(recording, masks, leak)
   claim if leak.is_open(recording, masks) { result.is_snug(recording, masks, leak) }
   claim if leak.span.last < recording.frames and masks[at].lies_within(recording.frames) {

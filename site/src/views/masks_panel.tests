@@ -69,3 +69,13 @@ test "a number that's been typed is kept when a finger goes to the timeline" {
   tab.tap(css(".ruler .track"))
   expect tab.value("Width") == "200"
 }
+
+test "deleting a mask from the middle of the list leaves the others, and those added after" {
+  tab = open_tab("/")
+  tab.click("Select Email mask")
+  tab.click("Delete mask")
+  tab.click("Add mask")
+  tab.click("Select Phone mask")
+  tab.click("Delete mask")
+  expect tab.texts(css(".masks strong")) == ["Name mask", "Card mask", "Card mask 2", "Mask 6"]
+}
