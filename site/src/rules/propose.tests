@@ -2,6 +2,7 @@ import ./audit { judge, judge_all, leaks_in_order }
 import ./fix { accept }
 import ./fix_all { fix_all }
 import ./mask { mask_boxes }
+import ./project { Project }
 import ./recording { Pose }
 import ./rect { Rect }
 import ./scenes { Scene, frames, pin, pin_box, recording_of, still_mask, window_at }
@@ -102,9 +103,9 @@ fn fixed_one_by_one(recording: Recording, take masks: List<Mask>) -> List<Mask> 
 }
 
 test "fixing all adds no more than accepting each best fix in turn" (scene: Scene) {
-  var masks = scene.all_masks()
-  fix_all(scene.recording(), edit masks)
-  expect masks == fixed_one_by_one(scene.recording(), scene.all_masks())
+  var project = Project(scene.recording(), scene.all_masks())
+  project.fix_all()
+  expect project.masks == fixed_one_by_one(scene.recording(), scene.all_masks())
 }
 
 test "fixing all allows for a fix that shortens the next leak" {
