@@ -12,6 +12,25 @@ been tried only in Chromium.
     stet test --scripts   # also compares screenshots and kills a browser, which needs Python 3
     stet prove            # proves the claims
 
+## Open questions
+
+The brief doesn't settle these. Each gives what the page does now, and the alternative.
+
+- **Should *Start this recording over* ask first?** It doesn't, and Undo is the only way back. A
+  reload, or opening another recording, makes it final.
+- **Should a stretched mask have a size limit?** It may swell to take in both its old place and the
+  field. In the first sample, *Stretch Phone mask* grows from 157 by 34 pixels to 199 by 148. Such a
+  fix is listed second, and *Fix all* doesn't take it, but it could be left out.
+- **Should a leak name its window?** It has only its field's label, on the page and in the JSON. So
+  two windows of one kind give leaks that read the same.
+- **Should a CSV or a filter warn of leaks?** The dialog does, and the JSON lists them. The other
+  two files don't show that they leak, or that they're for 960 by 540 pixels at 30 frames a second.
+- **Will the CSV be opened in a spreadsheet?** A mask's name is written as it is, so one that begins
+  with `=` may be taken for a formula. An apostrophe would stop that, and change what a script reads.
+- **Must *As posted* be exact at every size?** When the stage is scaled, a mask that ends just at a
+  window's edge can show a hairline of the letters there. The audit and the exports aren't affected.
+  Drawing the frame at full size and then scaling it would mend that.
+
 ## Using it
 
 - **Leaks** lists each leak. Open one to see its worst frame enlarged, and accept a fix, which
@@ -49,6 +68,7 @@ The brief leaves these open, and they were decided so:
 - Each recording's edits are saved in the browser, and each tab has its own recording open. Undo is
   forgotten on a reload, on opening another recording, and when another tab changes this one. If a
   tab has slept through such a change, its next edit is refused, and it shows the newer work.
+- A drag is called off by Escape, by another edit, or if its lane leaves the timeline.
 
 ## What's proved
 
@@ -87,7 +107,7 @@ that returns. Most of that code isn't proved free of panics.
   is a bug, and ends that edit with nothing changed. It's proved that no code gets round the second
   check (project.stet).
 - Saved work is checked for both as it's read, and the page says so if it fails. The next edit
-  then sets all of it aside, for all four recordings.
+  then sets all of it aside, for all four recordings. Its text stays in the browser's storage.
 
 ## What's only tested
 
@@ -97,14 +117,14 @@ that returns. Most of that code isn't proved free of panics.
   frame as posted, with two sets of private values, and they may differ only in exposed pixels. It
   tries each way that a field can be cut off, and a frame of each sample, at full size only.
 - That a fix adds few keyframes, that proposals are ranked well, and that *Fix all* adds no more
-  than accepting each best proposal in turn would.
+  than accepting each best proposal in turn would. No claim stops *Fix all* from hiding too much.
 - The pixel counts.
 - That other programs read the exports as they're meant, and that none depends on a private value's
   letters. The proofs take the layout of a CSV row and of a filter as given. Tests read all three
   formats back, but the filter hasn't been run through FFmpeg.
-- All that the page does: showing and counting the list of leaks, downloading, drawing, dragging,
-  keys, Undo, saving, and reading work that the first release saved. test/crash.py kills Chromium,
-  and finds the work again.
+- All that the page does: showing the verdict and the list of leaks, downloading, drawing, dragging,
+  keys, Undo, saving, sharing work between tabs, and reading work that the first release saved.
+  test/crash.py kills Chromium, and finds the work again.
 
 ## The code
 

@@ -40,10 +40,10 @@ pub live can_redo = @history.can_redo()
 // The project as this tab last left it, which is the one that Undo goes back from.
 var last_known = @settled
 
-// Any change ends a drag, which was begun on a project that's no longer there.
 // A tab that was frozen may have missed another's save. Its change is then dropped, since saving it
 // would erase that work, and this returns false.
 fn settle(changed: Project) -> ignorable Bool {
+  // Any change ends a drag, which was begun on a project that's no longer there.
   cancel_drag()
   (edited_sample, seen) = (@sample, @settled)
   is_kept = @work.change(newest => {
@@ -52,8 +52,9 @@ fn settle(changed: Project) -> ignorable Bool {
     true
   })
 
-  @last_known = @settled
-  if not is_kept {
+  if is_kept {
+    @last_known = changed
+  } else {
     forget_history()
     toasts.show(
       "Another tab has changed this recording. Look it over, and try again.",
