@@ -19,14 +19,14 @@ The brief doesn't settle these. Each gives what the page does now, and the alter
 - **Should *Start this recording over* ask first?** It doesn't, and Undo is the only way back. A
   reload, or opening another recording, makes it final.
 - **Should a stretched mask have a size limit?** It may swell to take in both its old place and the
-  field. In the first sample, *Stretch Phone mask* grows from 157 by 34 pixels to 199 by 148. Such a
+  field. In the first sample, *Stretch Phone mask* grows from 157 by 34 pixels to 199 by 148. That
   fix is listed second, and *Fix all* doesn't take it, but it could be left out.
 - **Should a leak name its window?** It has only its field's label, on the page and in the JSON. So
   two windows of one kind give leaks that read the same.
 - **Should a CSV or a filter warn of leaks?** The dialog does, and the JSON lists them. The other
   two files don't show that they leak, or that they're for 960 by 540 pixels at 30 frames a second.
 - **Will the CSV be opened in a spreadsheet?** A mask's name is written as it is, so one that begins
-  with `=` may be taken for a formula. An apostrophe would stop that, and change what a script reads.
+  with `=` may be taken for a formula. An apostrophe would stop that, but scripts would read it too.
 - **Must *As posted* be exact at every size?** When the stage is scaled, a mask that ends just at a
   window's edge can show a hairline of the letters there. The audit and the exports aren't affected.
   Drawing the frame at full size and then scaling it would mend that.
