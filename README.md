@@ -16,17 +16,6 @@ been tried only in Chromium.
 
 The brief doesn't settle these. Each gives what the page does now, and the alternative.
 
-- **Should *Start this recording over* ask first?** It doesn't, and Undo is the only way back. A
-  reload, or opening another recording, makes it final.
-- **Should a stretched mask have a size limit?** It may swell to take in both its old place and the
-  field. In the first sample, *Stretch Phone mask* grows from 157 by 34 pixels to 199 by 148. That
-  fix is listed second, and *Fix all* doesn't take it, but it could be left out.
-- **Should a leak name its window?** It has only its field's label, on the page and in the JSON. So
-  two windows of one kind give leaks that read the same.
-- **Should a CSV or a filter warn of leaks?** The dialog does, and the JSON lists them. The other
-  two files don't show that they leak, or that they're for 960 by 540 pixels at 30 frames a second.
-- **Will the CSV be opened in a spreadsheet?** A mask's name is written as it is, so one that begins
-  with `=` may be taken for a formula. An apostrophe would stop that, but scripts would read it too.
 - **Must *As posted* be exact at every size?** When the stage is scaled, a mask that ends just at a
   window's edge can show a hairline of the letters there. The audit and the exports aren't affected.
   Drawing the frame at full size and then scaling it would mend that.
@@ -49,6 +38,24 @@ Press `?` for the keyboard shortcuts.
 1. A field is called safe only if every visible pixel of it is covered on every frame.
 2. Leaks are listed as exact frame ranges, even when they're one frame long.
 3. Accepting a proposed fix never uncovers something that was covered.
+4. No two private fields of a recording have the same name.
+
+The owner has settled these:
+
+- *Start this recording over* asks first. The question names the recording and says that its edits
+  will go, and Cancel has the focus. Cancel or Escape changes nothing, not even Undo or Redo.
+  Confirming is one step of Undo.
+- A private field is named by its label. If another private field of the recording has that label,
+  the window's title is added: "Phone (Live chat 2)". If one in the same window has it, so is the
+  row, counting from 1 with headings included: "Posts (Members, row 3)". That name is in the list of
+  leaks, the timeline, the JSON's leaks and the names of new patch masks, and is never cut off. A
+  mask keeps the name that it has.
+- For each format, the export dialog gives the video's size and frame rate. While any leak is left,
+  the file is masks-leaking.json, .csv or .txt, and otherwise it's masks.json, .csv or .txt.
+- A stretched mask has no limit on its size but the one below, since its outline is shown before
+  it's accepted.
+- A mask's name goes into the CSV as it is, even if it begins with `=`. The names are the
+  moderator's own, and scripts read the file.
 
 The brief leaves these open, and they were decided so:
 
