@@ -4,11 +4,13 @@
 import json
 import test_tabs { browser_only, css, open_tab }
 import ../page { seek }
+import ../rules/audit { judge_all, leaks_in_order }
 import ../rules/project { Project }
 import ../rules/recording { Pose }
 import ../rules/rect { Pixel }
 import ../rules/scenes { frames, pin_box, recording_of, still_mask, window_at }
 import ../rules/track { Track }
+import ../samples/apps { App }
 import ../samples/samples { Sample }
 
 port Screenshots {
@@ -18,23 +20,36 @@ port Screenshots {
 
 with test_tabs, Screenshots = process("./screenshots.py")
 
+data Device { width: Int, height: Int, pixel_ratio: F64 = 1.0 }
+
+// At this size, each pixel of the recording is one of the screenshot's.
+const full_size = Device { width: 1344, height: 1401 }
+
 // Takes a screenshot of a frame as posted, and returns where the stage is in it. How Chromium
 // smooths a curve depends on what it painted before. So each screenshot has a new browser, the same
 // steps and a resize at the end, which repaints the whole stage.
-fn photograph(name: Str, project: Project, frame: Int) -> Rect {
+fn photograph(name: Str, project: Project, frame: Int, device: Device) -> Rect {
   tab = open_tab("/", browser: name)
   tab.store(:unsent, "work", `{"edited":[["refund",` + json.encode(project) + `]]}`)
   tab.click("As posted")
   seek(tab, frame)
-
-  // At this size, each pixel of the recording is one of the screenshot's.
-  tab.resize(1344, 1401)
+  tab.resize(device.width, device.height, pixel_ratio: device.pixel_ratio)
   tab.screenshot(name)
   stage = tab.bounding_box(css("#screen"))
-  expect (stage.width, stage.x, stage.y) == (960.0, stage.x.round(), stage.y.round())
   tab.close()
-  screen.moved(stage.x.to_int_clamped(0, 1344), stage.y.to_int_clamped(0, 1401))
+  if device == full_size {
+    expect (stage.width, stage.x, stage.y) == (960.0, stage.x.round(), stage.y.round())
+  }
+
+  Rect {
+    left: whole((stage.x * device.pixel_ratio).floor()),
+    top: whole((stage.y * device.pixel_ratio).floor()),
+    right: whole(((stage.x + stage.width) * device.pixel_ratio).ceil()),
+    bottom: whole(((stage.y + stage.height) * device.pixel_ratio).ceil()),
+  }
 }
+
+fn whole(pixels: F64) -> Int { pixels.to_int() else panic("the stage is on the screen") }
 
 // Every letter of every private value becomes a solid block.
 fn blotted(take project: Project) -> Project {
@@ -50,9 +65,14 @@ fn blotted(take project: Project) -> Project {
 }
 
 // The pixels of a frame, as posted, that depend on a private value.
-fn telling_pixels(name: Str, project: Project, frame: Int) -> List<Pixel> {
-  stage = photograph(name, project, frame)
-  expect photograph("{name}-blotted", blotted(project), frame) == stage
+fn telling_pixels(
+  name: Str,
+  project: Project,
+  frame: Int,
+  device: Device = full_size,
+) -> List<Pixel> {
+  stage = photograph(name, project, frame, device)
+  expect photograph("{name}-blotted", blotted(project), frame, device) == stage
   Screenshots.differences(name, "{name}-blotted", stage)
 }
 
@@ -126,4 +146,36 @@ test "the samples show just their leaks, and nothing after Fix all" {
   expect readable_fields(sample.name, project, frame).join(", ") == leaking
   project.fix_all()
   expect telling_pixels("{sample.name}-fixed", project, frame).first() is none
+}
+
+// A terminal that's scrolled until its title bar cuts through the old key, with a mask on each key.
+fn scrolled_terminal(first_mask_top: Int) -> Project {
+  var project = Sample.blank.project()
+  terminal = App.terminal.window(1, frames(0, 299), Track(0, Pose { x: 184, y: 48, scroll: 59 }))
+  project.change_windows(windows => windows.push(terminal))
+  project.add_mask(0, Rect(296, first_mask_top, 228, 13))
+  project.add_mask(0, Rect(296, 249, 228, 24))
+  project
+}
+
+fn leak_labels(project: Project) -> List<Text> {
+  leaks = leaks_in_order(judge_all(project.recording, project.masks))
+  leaks.map(leak => leak.label(project.recording))
+}
+
+test "a mask that ends at a title bar leaves no hairline of the letters" {
+  browser_only()
+  set_time_limit(120s)
+  (width, height) = each((1280, 720), (1440, 900), (1920, 1080), (390, 800))
+  device = Device { width, height }
+  expect leak_labels(scrolled_terminal(80)).is_empty()
+  expect telling_pixels("hairline", scrolled_terminal(80), 0, device: device).size == 0
+}
+
+test "a mask that ends a pixel short of a title bar shows the letters" {
+  browser_only()
+  set_time_limit(120s)
+  device = Device { width: 1920, height: 1080 }
+  expect leak_labels(scrolled_terminal(81)) == ["Old key, frames 0–299"]
+  expect telling_pixels("short", scrolled_terminal(81), 0, device: device).size > 0
 }
