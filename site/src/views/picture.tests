@@ -25,28 +25,34 @@ data Device { width: Int, height: Int, pixel_ratio: F64 = 1.0 }
 // At this size, each pixel of the recording is one of the screenshot's.
 const full_size = Device { width: 1344, height: 1401 }
 
-// Takes a screenshot of a frame as posted, and returns where the stage is in it. How Chromium
-// smooths a curve depends on what it painted before. So each screenshot has a new browser, the same
-// steps and a resize at the end, which repaints the whole stage.
-fn photograph(name: Str, project: Project, frame: Int, device: Device) -> Rect {
+// Takes a screenshot of a frame as posted on each device, and returns where the stage is in each.
+// How Chromium smooths a curve depends on what it painted before. So each series has a new browser,
+// the same steps and a resize before each screenshot, which repaints the whole stage.
+fn photograph(name: Str, project: Project, frame: Int, devices: [Device]) -> List<Rect> {
   tab = open_tab("/", browser: name)
   tab.store(:unsent, "work", `{"edited":[["refund",` + json.encode(project) + `]]}`)
   tab.click("As posted")
   seek(tab, frame)
-  tab.resize(device.width, device.height, pixel_ratio: device.pixel_ratio)
-  tab.screenshot(name)
-  stage = tab.bounding_box(css("#screen"))
-  tab.close()
-  if device == full_size {
-    expect (stage.width, stage.x, stage.y) == (960.0, stage.x.round(), stage.y.round())
+
+  var stages = List<Rect>()
+  for i, device in devices {
+    tab.resize(device.width, device.height, pixel_ratio: device.pixel_ratio)
+    tab.screenshot("{name}-{i}")
+    stage = tab.bounding_box(css("#screen"))
+    if device == full_size {
+      expect (stage.width, stage.x, stage.y) == (960.0, stage.x.round(), stage.y.round())
+    }
+
+    stages.push(Rect {
+      left: whole((stage.x * device.pixel_ratio).floor()),
+      top: whole((stage.y * device.pixel_ratio).floor()),
+      right: whole(((stage.x + stage.width) * device.pixel_ratio).ceil()),
+      bottom: whole(((stage.y + stage.height) * device.pixel_ratio).ceil()),
+    })
   }
 
-  Rect {
-    left: whole((stage.x * device.pixel_ratio).floor()),
-    top: whole((stage.y * device.pixel_ratio).floor()),
-    right: whole(((stage.x + stage.width) * device.pixel_ratio).ceil()),
-    bottom: whole(((stage.y + stage.height) * device.pixel_ratio).ceil()),
-  }
+  tab.close()
+  stages
 }
 
 fn whole(pixels: F64) -> Int { pixels.to_int() else panic("the stage is on the screen") }
@@ -64,30 +70,34 @@ fn blotted(take project: Project) -> Project {
   project
 }
 
-// The pixels of a frame, as posted, that depend on a private value.
-fn telling_pixels(
-  name: Str,
-  project: Project,
-  frame: Int,
-  device: Device = full_size,
-) -> List<Pixel> {
-  stage = photograph(name, project, frame, device)
-  expect photograph("{name}-blotted", blotted(project), frame, device) == stage
-  Screenshots.differences(name, "{name}-blotted", stage)
+// Where a piece of the recording is on a stage. A scaled one's edges fall between pixels.
+fn on_stage(piece: Rect, stage: Rect) -> Rect {
+  if stage.width() == screen.width() { return piece }
+  Rect {
+    left: piece.left * stage.width() / screen.width(),
+    top: piece.top * stage.height() / screen.height(),
+    right: piece.right * stage.width() / screen.width(),
+    bottom: piece.bottom * stage.height() / screen.height(),
+  }.padded(2)
 }
 
-// Those pixels are all ones that the audit calls exposed. Returns the fields that they belong to.
-fn readable_fields(name: Str, project: Project, frame: Int) -> List<Text> {
-  var telling = telling_pixels(name, project, frame), labels = List<Text>()
-  for field in project.recording.private_fields() {
-    pieces = exposed(project.recording, project.masks, field, frame)
-    rest = telling.filter(pixel => not pieces.any(piece => piece.has(pixel)))
-    if rest.size < telling.size { labels.push(project.recording.label(field)) }
-    telling = rest
-  }
+// On each device, the pixels of a frame as posted that depend on a private value are all ones that
+// the audit calls exposed, and they belong to just these fields.
+fn expect_readable(fields: Str, name: Str, project: Project, frame: Int, devices: [Device]) {
+  stages = photograph(name, project, frame, devices)
+  expect photograph("{name}-blotted", blotted(project), frame, devices) == stages
+  for i, stage in stages {
+    var telling = Screenshots.differences("{name}-{i}", "{name}-blotted-{i}", stage)
+    var labels = List<Text>()
+    for field in project.recording.private_fields() {
+      pieces = exposed(project.recording, project.masks, field, frame)
+      rest = telling.filter(pixel => not pieces.any(piece => on_stage(piece, stage).has(pixel)))
+      if rest.size < telling.size { labels.push(project.recording.label(field)) }
+      telling = rest
+    }
 
-  expect telling.first() is none
-  labels
+    expect (devices[i], labels.join(", "), telling.size) == (devices[i], fields, 0)
+  }
 }
 
 fn labeled(label: Str, x: Int, y: Int) -> MockWindow {
@@ -119,11 +129,24 @@ test "a field shows only where the audit says that it does" {
   browser_only()
   set_time_limit(120s)
   late_mask = still_mask(pin_box, frames(1, 11))
-  expect readable_fields("bare", Project(half_hidden(), [late_mask]), 0)
-    == ["Plain", "Scrolled", "Narrow", "Short", "Under a bar", "Under paper", "Off screen"]
+  fields = "Plain, Scrolled, Narrow, Short, Under a bar, Under paper, Off screen"
+  expect_readable(fields, "bare", Project(half_hidden(), [late_mask]), 0, [full_size])
 }
 
-test "masks with no pixel to spare hide everything, even where two meet" {
+// The stage is shrunk and enlarged, by many different fractions.
+const all_sizes: List<Device> = [
+  full_size,
+  Device { width: 320, height: 600 },
+  Device { width: 390, height: 800 },
+  Device { width: 412, height: 700, pixel_ratio: 2.625 },
+  Device { width: 701, height: 500 },
+  Device { width: 1001, height: 613, pixel_ratio: 1.25 },
+  Device { width: 1280, height: 720 },
+  Device { width: 1440, height: 900 },
+  Device { width: 1920, height: 1080 },
+]
+
+test "at any size, masks with no pixel to spare hide everything, even where two meet" {
   browser_only()
   set_time_limit(120s)
   var project = Project(half_hidden(), [still_mask(Rect(112, 44, 20, 24), frames(0, 0))])
@@ -131,7 +154,29 @@ test "masks with no pixel to spare hide everything, even where two meet" {
     for piece in exposed(half_hidden(), project.masks, field, 0) { project.add_mask(0, piece) }
   }
 
-  expect telling_pixels("tight", project, 0).first() is none
+  expect_readable("", "tight", project, 0, all_sizes)
+}
+
+// Each field shows one row or column of its letters, between a mask and one of the things that can
+// cut a field off. The one in the corner is between two masks.
+test "at any size, a leak that's one pixel thick shows, and nothing else does" {
+  browser_only()
+  set_time_limit(120s)
+  var project = Project(half_hidden(), [still_mask(Rect(112, 44, 20, 24), frames(0, 0))])
+  for box in [
+    Rect(133, 44, 27, 24),
+    Rect(332, 33, 48, 11),
+    Rect(552, 44, 23, 24),
+    Rect(772, 44, 48, 11),
+    Rect(112, 194, 48, 11),
+    Rect(442, 194, 23, 24),
+    Rect(936, 444, 23, 24),
+  ] {
+    project.add_mask(0, box)
+  }
+
+  fields = "Plain, Scrolled, Narrow, Short, Under a bar, Under paper, Off screen"
+  expect_readable(fields, "thin", project, 0, all_sizes)
 }
 
 test "the samples show just their leaks, and nothing after Fix all" {
@@ -143,9 +188,9 @@ test "the samples show just their leaks, and nothing after Fix all" {
     (Sample.spammer, 200, "moss_art, deals4u, Last IP"),
   )
   var project = sample.project()
-  expect readable_fields(sample.name, project, frame).join(", ") == leaking
+  expect_readable(leaking, sample.name, project, frame, [full_size])
   project.fix_all()
-  expect telling_pixels("{sample.name}-fixed", project, frame).first() is none
+  expect_readable("", "{sample.name}-fixed", project, frame, [full_size])
 }
 
 // A terminal that's scrolled until its title bar cuts through the old key, with a mask on each key.
@@ -166,16 +211,20 @@ fn leak_labels(project: Project) -> List<Text> {
 test "a mask that ends at a title bar leaves no hairline of the letters" {
   browser_only()
   set_time_limit(120s)
-  (width, height) = each((1280, 720), (1440, 900), (1920, 1080), (390, 800))
-  device = Device { width, height }
+  devices = [(1280, 720), (1440, 900), (1920, 1080), (390, 800)].map(((width, height)) => Device {
+    width,
+    height,
+  })
+
   expect leak_labels(scrolled_terminal(80)).is_empty()
-  expect telling_pixels("hairline", scrolled_terminal(80), 0, device: device).size == 0
+  expect_readable("", "hairline", scrolled_terminal(80), 0, devices)
 }
 
 test "a mask that ends a pixel short of a title bar shows the letters" {
   browser_only()
   set_time_limit(120s)
-  device = Device { width: 1920, height: 1080 }
   expect leak_labels(scrolled_terminal(81)) == ["Old key, frames 0–299"]
-  expect telling_pixels("short", scrolled_terminal(81), 0, device: device).size > 0
+  expect_readable("Old key", "short", scrolled_terminal(81), 0, [
+    Device { width: 1920, height: 1080 },
+  ])
 }

@@ -1,5 +1,6 @@
 #!/usr/bin/env python3
 """Answers the Screenshots port of picture.tests, since a page test can't read an <svg>'s pixels."""
+import functools
 import json
 import os
 import struct
@@ -8,8 +9,10 @@ import zlib
 
 
 def paeth(left, up, corner):
-    guess = left + up - corner
-    return min((left, up, corner), key=lambda near: abs(guess - near))
+    to_left, to_up, to_corner = abs(up - corner), abs(left - corner), abs(left + up - 2 * corner)
+    if to_left <= to_up and to_left <= to_corner:
+        return left
+    return up if to_up <= to_corner else corner
 
 
 # What each of PNG's filters expects a byte to be, given its neighbors.
@@ -21,6 +24,8 @@ PREDICTORS = {
 }
 
 
+# Two screenshots have most of their rows in common.
+@functools.lru_cache(maxsize=4096)
 def unfilter(kind, row, above, depth):
     if kind == 0:
         return row
@@ -31,13 +36,17 @@ def unfilter(kind, row, above, depth):
     return bytes(row[depth:])
 
 
-def take_rows(name, area):
-    """The pixels of an area, by row. The file is renamed, so that no later run can read it."""
+def take(name):
+    """A screenshot's bytes. The file is renamed, so that no later run can read it."""
     path = f"tmp/screenshots/{name}.png"
     with open(path, "rb") as file:
         png = file.read()
     os.replace(path, f"tmp/screenshots/{name}-compared.png")
+    return png
 
+
+def read_rows(png, area):
+    """The pixels of an area, by row."""
     width, height, bits, color, _, _, interlace = struct.unpack(">IIBBBBB", png[16:29])
     assert bits == 8 and not interlace and area["right"] <= width and area["bottom"] <= height
     depth = {2: 3, 6: 4}[color]
@@ -57,10 +66,13 @@ def take_rows(name, area):
     return rows[area["top"]:]
 
 
-def differences(one, other, area):
+def differences(one_name, other_name, area):
+    one, other = take(one_name), take(other_name)
+    if one == other:
+        return []
     return [
         {"x": x, "y": y}
-        for y, (row, other_row) in enumerate(zip(take_rows(one, area), take_rows(other, area)))
+        for y, (row, other_row) in enumerate(zip(read_rows(one, area), read_rows(other, area)))
         if row != other_row
         for x in range(len(row))
         if row[x] != other_row[x]
