@@ -12,14 +12,6 @@ been tried only in Chromium.
     stet test --scripts   # also compares screenshots and kills a browser, which needs Python 3
     stet prove            # proves the claims
 
-## Open questions
-
-The brief doesn't settle these. Each gives what the page does now, and the alternative.
-
-- **Must *As posted* be exact at every size?** When the stage is scaled, a mask that ends just at a
-  window's edge can show a hairline of the letters there. The audit and the exports aren't affected.
-  Drawing the frame at full size and then scaling it would mend that.
-
 ## Using it
 
 - **Leaks** lists each leak. Open one to see its worst frame enlarged, and accept a fix, which
@@ -39,6 +31,8 @@ Press `?` for the keyboard shortcuts.
 2. Leaks are listed as exact frame ranges, even when they're one frame long.
 3. Accepting a proposed fix never uncovers something that was covered.
 4. No two private fields of a recording have the same name.
+5. *As posted* never shows any part of a field that's called safe, whatever the size of the browser.
+   A real leak shows at any size, though a thin one is faint on a small stage.
 
 The owner has settled these:
 
@@ -120,9 +114,10 @@ that returns. Most of that code isn't proved free of panics.
 
 - Where a field's box and a title bar are in a window. The claims, the audit and the drawing share
   those measures, so the proofs take them as given.
-- That the picture shows nothing that the audit calls hidden. test/picture.sh takes screenshots of a
-  frame as posted, with two sets of private values, and they may differ only in exposed pixels. It
-  tries each way that a field can be cut off, and a frame of each sample, at full size only.
+- That *As posted* shows each leak, and nothing that the audit calls hidden. It draws just the pieces
+  of a private field that the audit calls exposed. test/picture.sh takes screenshots of a frame with
+  two sets of private values, which have to differ in each leak and nowhere else. It tries each way
+  that a field can be cut off at nine sizes, and a frame of each sample at full size.
 - That a fix adds few keyframes, that proposals are ranked well, and that *Fix all* adds no more
   than accepting each best proposal in turn would. No claim stops *Fix all* from hiding too much.
 - The pixel counts.

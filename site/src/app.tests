@@ -17,6 +17,18 @@ test "the stage marks just the pixels that show" {
   expect tab.count(css("#screen .mask")) == 4
 }
 
+test "as posted, a private value isn't on the stage at all unless some of it shows" {
+  tab = open_tab("/")
+  expect tab.has_text(css("#screen"), "Marisol Okafor")
+  tab.click("As posted")
+  expect tab.texts(css("#screen .private + .value"))
+    == ["m.okafor@example.com", "18 Alder Row, Fairview"]
+  expect not tab.has_text(css("#screen"), "Marisol Okafor")
+  tab.click("Fix all")
+  expect tab.count(css("#screen .private")) == 0
+  expect tab.has_text(css("#screen"), "United States")
+}
+
 test "playback runs at 30 frames a second, stops at the end and starts over" {
   tab = open_tab("/")
   tab.click("Play")

@@ -39,6 +39,9 @@
 .mask, .field, .paper, .exposed { shape-rendering: crispEdges; }
 .mask { fill: #000; }
 
+/* Without smoothing, a leak that's thinner than a pixel of the display could be rounded away. */
+.piece .field { shape-rendering: auto; }
+
 .x-ray .private { fill: color-mix(in srgb, var(--private) 35%, var(--paper)); }
 
 .x-ray .mask {

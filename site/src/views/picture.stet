@@ -1,25 +1,39 @@
 // One frame of the recording, drawn inside an <svg> whose units are the screen's pixels.
 import ../rules/audit { exposed }
 import ../rules/mask { Mask, mask_boxes }
-import ../rules/recording { MockWindow, Recording, Row, screen, text_inset, title_height }
+import ../rules/recording { Field, MockWindow, Recording, Row, screen, text_inset, title_height }
 import ../rules/rect { Rect }
 import ../rules/region
+
+// How far below the top of its box a row's letters stand.
+const baseline = 17
 
 pub view Box(box: Rect, ...rect) {
   <rect x={box.left} y={box.top} width={box.width()} height={box.height()} .../>
 }
 
 // An X-ray sees through the masks, and marks the private fields and whatever shows of them.
+//
+// As posted, a private field isn't drawn under what hides it. On a scaled stage each edge is
+// rounded in its own way, so a hairline of the field could show, or a thin leak be lost. Just the
+// pieces that show are drawn, over everything else.
 pub view Picture(recording: Recording, masks: [Mask], frame: Int, is_x_ray: Bool) {
   <g class="picture" class.x-ray={is_x_ray}>
     <Wallpaper/>
     for window in recording.windows {
-      if window.span.has(frame) { <AppWindow window={window} frame={frame}/> }
+      if window.span.has(frame) {
+        <AppWindow window={window} frame={frame} draws_private={is_x_ray}/>
+      }
     }
     for i, box in mask_boxes(masks, frame) key i { <Box class="mask" box={box}/> }
-    if is_x_ray {
-      for field in recording.private_fields() key field {
-        <Exposure pieces={exposed(recording, masks, field, frame)}/>
+    for field in recording.private_fields() key field {
+      pieces = exposed(recording, masks, field, frame)
+      if is_x_ray {
+        <Exposure pieces={pieces}/>
+      } else {
+        for i, piece in pieces key i {
+          <FieldPiece recording={recording} field={field} frame={frame} piece={piece}/>
+        }
       }
     }
   </g>
@@ -33,12 +47,12 @@ view Wallpaper() {
 }
 
 // Its corners are square, since round ones would show pixels that the audit counts as hidden.
-view AppWindow(window: MockWindow, frame: Int) {
+view AppWindow(window: MockWindow, frame: Int, draws_private: Bool) {
   pose = window.pose_at(frame)
   outline = window.outline(pose)
 
   <g class="window look-{window.look.name}">
-    <Box class="shadow" box={outline.padded(2).moved(0, 3)}/>
+    <Shadow outline={outline}/>
     <Clipped box={outline}>
       <Box class="paper" box={outline}/>
       <Box class="title-bar" box={Rect { ..outline, bottom: outline.top + title_height }}/>
@@ -49,7 +63,16 @@ view AppWindow(window: MockWindow, frame: Int) {
     </Clipped>
     <Clipped box={window.viewport(pose)}>
       for i, row in window.rows key i {
-        <WindowRow row={row} left={pose.x + 16} box={window.value_box(i, pose)}/>
+        box = window.value_box(i, pose)
+        <text
+          class="label"
+          class.heading={row.value.is_empty()}
+          x={pose.x + 16}
+          y={box.top + baseline}
+        >
+          {row.label}
+        </text>
+        if draws_private or not row.is_private { <Value row={row} box={box}/> }
       }
       if window.max_scroll() > 0 {
         <ScrollThumb
@@ -60,6 +83,10 @@ view AppWindow(window: MockWindow, frame: Int) {
       }
     </Clipped>
   </g>
+}
+
+view Shadow(outline: Rect) {
+  <Box class="shadow" box={outline.padded(2).moved(0, 3)}/>
 }
 
 view Clipped(box: Rect, children: view()) {
@@ -74,22 +101,34 @@ view Clipped(box: Rect, children: view()) {
   </svg>
 }
 
-view WindowRow(row: Row, left: Int, box: Rect) {
-  baseline = box.top + 17
+view Value(row: Row, box: Rect) {
+  if row.value.is_empty() { return }
 
-  <text class="label" class.heading={row.value.is_empty()} x={left} y={baseline}>{row.label}</text>
-  if not row.value.is_empty() {
-    <Box class={if row.is_private { "field private" } else { "field" }} box={box}/>
-    // A set length keeps the letters inside the box that's checked, whatever the font.
-    <text
-      class="value"
-      x={box.left + text_inset}
-      y={baseline}
-      textLength={box.width() - 2 * text_inset}
-    >
-      {row.value}
-    </text>
-  }
+  <Box class={if row.is_private { "field private" } else { "field" }} box={box}/>
+
+  // A set length keeps the letters inside the box that's checked, whatever the font.
+  <text
+    class="value"
+    x={box.left + text_inset}
+    y={box.top + baseline}
+    textLength={box.width() - 2 * text_inset}
+  >
+    {row.value}
+  </text>
+}
+
+// A piece of a private field, in the shade of the windows that are in front of it.
+view FieldPiece(recording: Recording, field: Field, frame: Int, piece: Rect) {
+  window = recording.windows[field.window]
+
+  <g class="piece window look-{window.look.name}">
+    <Clipped box={piece}>
+      <Value row={window.rows[field.row]} box={recording.field_box(field, frame)}/>
+      for front in recording.windows[field.window + 1..] {
+        if front.span.has(frame) { <Shadow outline={front.outline(front.pose_at(frame))}/> }
+      }
+    </Clipped>
+  </g>
 }
 
 view ScrollThumb(viewport: Rect, scroll: Int, most: Int) {
