@@ -13,6 +13,10 @@ pub fn verdict(tab: BrowserTab) -> Text { tab.texts(css(".verdict h2, .verdict p
 
 pub fn mask_count(tab: BrowserTab) -> Int { tab.count(css("[aria-label^='Lane of']")) }
 
+pub fn says_unreadable(tab: BrowserTab) -> Bool {
+  tab.has_text(css("body"), "Your saved work can't be read")
+}
+
 pub fn seek(tab: BrowserTab, frame: Int) { tab.type("Playhead", "{frame}") }
 
 pub fn enter(tab: BrowserTab, field: Str, text: Str) {

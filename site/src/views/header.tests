@@ -1,5 +1,5 @@
-import test_tabs { BrowserTab, TabStorageArea, css, open_tab }
-import ../page { choose, listed_leaks, verdict }
+import test_tabs { TabStorageArea, open_tab }
+import ../page { choose, listed_leaks, says_unreadable, verdict }
 
 with test_tabs
 
@@ -47,10 +47,6 @@ test "the work goes on when the browser can't save it" {
   tab.press("m")
   tab.reload()
   expect listed_leaks(tab).is_empty()
-}
-
-fn says_unreadable(tab: BrowserTab) -> Bool {
-  tab.has_text(css("body"), "Your saved work can't be read")
 }
 
 test "damaged work is reported until an edit sets it aside, whichever release saved it" {
