@@ -1,6 +1,12 @@
 // What the page makes of saved work that has been damaged.
+import json
 import test_tabs { BrowserTab, open_tab }
 import ../page { choose, listed_leaks, mask_count, says_unreadable }
+import ../rules/rect { Rect }
+import ../rules/recording { Pose }
+import ../rules/track { Track }
+import ../samples/apps { App }
+import ../samples/samples { Sample }
 
 with test_tabs
 
@@ -34,4 +40,64 @@ test "a mask that outlasts one recording doesn't cost the work on another" {
   expect look_at(tab, "Refunding an order") == (8, 0, false)
   choose(tab, "Banning a spammer")
   expect says_unreadable(tab) and mask_count(tab) == 0
+}
+
+// A recording's saved text, once it has been given two windows and two masks.
+fn entry_of(sample: Sample) -> Text {
+  var project = sample.project()
+  for id in [71, 72] {
+    window = App.notice.window(id, project.recording.whole(), Track(0, Pose { x: 0, y: 0 }))
+    project.change_windows(windows => windows.push(window))
+    project.add_mask(7, Rect(id, 10, 700, 20))
+  }
+
+  json.encode((sample, project))
+}
+
+table Damage     | sound: Str        | damaged: Str {
+  late_keyframe  | `"frame":7,`      | `"frame":300,`
+  empty_box      | `"right":771`     | `"right":71`
+  no_frames      | `"frames":`       | `"frames":-`
+  huge_number    | `"left":71`       | `"left":1e999`
+  wrong_type     | `"left":71`       | `"left":"71"`
+  missing_field  | `"recording":`    | `"lost":`
+  repeated_field | `"left":71`       | `"left":71,"left":72`
+  unknown_case   | `"look":"notice"` | `"look":"banner"`
+  extra_item     | `,{"recording"`   | `,null,{"recording"`
+}
+
+fn is_in_storage(tab: BrowserTab, text: Str) -> Bool {
+  tab.stored_keys(:unsent).any(key => (tab.stored(:unsent, key) else "").contains(text))
+}
+
+test "whatever the damage, it costs only its own recordings, and their text is never lost" {
+  set_time_limit(120s)
+  turn = each(0..Damage.all.size)
+  kind = Damage.all[turn]
+
+  // Each recording has its turns at being one of the two that are damaged.
+  victims = [Sample.all[turn % 4], Sample.all[(turn + 1) % 4]]
+  entries = Map.of(Sample.all, sample => {
+    entry = entry_of(sample)
+    (sample, if victims.has(sample) { entry.replace(kind.sound, kind.damaged) } else { entry })
+  })
+
+  tab = open_tab("/")
+  tab.store(:unsent, "work", `{"edited":[` + entries.values().join(",") + `]}`)
+  tab.reload()
+
+  // Each is found as it was, despite the edits to those before it, and is then edited too.
+  for added in [0, 1] {
+    for sample in Sample.all {
+      choose(tab, sample.title)
+      kept = if victims.has(sample) { 0 } else { 2 }
+      expect mask_count(tab) == sample.project().masks.size + kept + added
+      expect says_unreadable(tab) == (victims.has(sample) and added == 0)
+      tab.press("m")
+    }
+
+    tab.reload()
+  }
+
+  for sample, entry in entries { expect is_in_storage(tab, entry) == victims.has(sample) }
 }
