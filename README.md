@@ -12,6 +12,12 @@ been tried only in Chromium.
     stet test --scripts   # also compares screenshots and kills a browser, which needs Python 3
     stet prove            # proves the claims
 
+## Open questions
+
+- **Whose is saved work that has lost its recording's name?** There's no telling, so its text is
+  kept, and the warning is on each recording that has no saved work of its own until that one is
+  edited. The alternative is to warn on none.
+
 ## Using it
 
 - **Leaks** lists each leak. Open one to see its worst frame enlarged, and accept a fix, which
@@ -33,6 +39,9 @@ Press `?` for the keyboard shortcuts.
 4. No two private fields of a recording have the same name.
 5. *As posted* never shows any part of a field that's called safe, whatever the size of the browser.
    A real leak shows at any size, though a thin one is faint on a small stage.
+6. Damage to one recording's saved work never costs the work on another. That one opens as new, with
+   a warning until it's edited, and its text stays in the browser's storage. If the saved text can't
+   be told apart into recordings, they all have the warning, and the next edit sets all of it aside.
 
 The owner has settled these:
 
@@ -73,8 +82,8 @@ The brief leaves these open, and they were decided so:
 
 ## What's proved
 
-These are claims in site/src/rules. They hold for every recording and set of masks, in each call
-that returns. Most of that code isn't proved free of panics.
+These are claims in site/src/rules and state/work.stet. They hold for every recording and set of
+masks, in each call that returns. Most of that code isn't proved free of panics.
 
 - **Safe means covered.** Every private field gets one verdict, and one that's called safe has each
   of its visible pixels under a mask on each frame (audit.stet).
@@ -98,6 +107,9 @@ that returns. Most of that code isn't proved free of panics.
   id (project.stet, propose.stet). The ids in saved work aren't checked.
 - **Masks stay in shape.** A box between two keyframes is never empty (mask.stet), and no proposal
   or *Fix all* takes a mask past the end of the recording (propose.stet, fix_all.stet).
+- **Damage stays in its own recording.** Once damaged work has been split into entries, each sound
+  one is opened, and the text of each other one is kept (work.stet). Splitting it, telling which are
+  sound and showing the warning are only tested.
 
 ## What's checked as it runs
 
@@ -107,8 +119,7 @@ that returns. Most of that code isn't proved free of panics.
   recording whenever one is added, edited or accepted. The controls keep to both rules, so a failure
   is a bug, and ends that edit with nothing changed. It's proved that no code gets round the second
   check (project.stet).
-- Saved work is checked for both as it's read, and the page says so if it fails. The next edit
-  then sets all of it aside, for all four recordings. Its text stays in the browser's storage.
+- Each recording's saved work is checked for both as it's read, and counts as damaged if it fails.
 
 ## What's only tested
 

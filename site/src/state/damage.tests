@@ -1,12 +1,12 @@
 // What the page makes of saved work that has been damaged.
-import json
-import test_tabs { BrowserTab, open_tab }
+import test_tabs { BrowserTab, open_tab, role }
 import ../page { choose, listed_leaks, mask_count, says_unreadable }
 import ../rules/rect { Rect }
 import ../rules/recording { Pose }
 import ../rules/track { Track }
 import ../samples/apps { App }
 import ../samples/samples { Sample }
+import ./work { entry_for }
 
 with test_tabs
 
@@ -24,6 +24,7 @@ fn damage(tab: BrowserTab, sound: Str, damaged: Str) {
 // The masks and the leaks of a recording, and whether it has the warning.
 fn look_at(tab: BrowserTab, title: Str) -> (Int, Int, Bool) {
   choose(tab, title)
+  tab.click(role(:tab, "Leaks"))
   (mask_count(tab), listed_leaks(tab).size, says_unreadable(tab))
 }
 
@@ -51,7 +52,7 @@ fn entry_of(sample: Sample) -> Text {
     project.add_mask(7, Rect(id, 10, 700, 20))
   }
 
-  json.encode((sample, project))
+  entry_for(sample, project)
 }
 
 table Damage     | sound: Str        | damaged: Str {
@@ -64,10 +65,6 @@ table Damage     | sound: Str        | damaged: Str {
   repeated_field | `"left":71`       | `"left":71,"left":72`
   unknown_case   | `"look":"notice"` | `"look":"banner"`
   extra_item     | `,{"recording"`   | `,null,{"recording"`
-}
-
-fn is_in_storage(tab: BrowserTab, text: Str) -> Bool {
-  tab.stored_keys(:unsent).any(key => (tab.stored(:unsent, key) else "").contains(text))
 }
 
 test "whatever the damage, it costs only its own recordings, and their text is never lost" {
@@ -89,15 +86,17 @@ test "whatever the damage, it costs only its own recordings, and their text is n
   // Each is found as it was, despite the edits to those before it, and is then edited too.
   for added in [0, 1] {
     for sample in Sample.all {
-      choose(tab, sample.title)
+      (masks, _, has_warning) = look_at(tab, sample.title)
       kept = if victims.has(sample) { 0 } else { 2 }
-      expect mask_count(tab) == sample.project().masks.size + kept + added
-      expect says_unreadable(tab) == (victims.has(sample) and added == 0)
+      expect masks == sample.project().masks.size + kept + added
+      expect has_warning == (victims.has(sample) and added == 0)
       tab.press("m")
     }
 
     tab.reload()
   }
 
-  for sample, entry in entries { expect is_in_storage(tab, entry) == victims.has(sample) }
+  for sample, entry in entries {
+    expect saved_text(tab).contains(entry) == victims.has(sample)
+  }
 }

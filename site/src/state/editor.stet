@@ -1,27 +1,32 @@
 // The project that's open, and what the audit makes of it.
-import json { Json }
 import storage
 import extra/undo
 import widgets/toasts
 import ../rules/audit { judge_all, leaks_in_order }
 import ../rules/project { Project }
 import ../samples/samples { Sample }
-
-// Each sample keeps its own edits, so opening another loses nothing.
-data Work { edited: Map<Sample, Project> = Map() }
-Work is Json { is_saved = true }
-
-fn Work.project(self, chosen: Sample) -> Project { @edited.get(chosen) else chosen.project() }
+import ./work { Work, read_work }
 
 // Work is kept in :unsent, which outlasts a crash. Until there's some there, what an earlier
 // release left in :local stands in.
-live earlier = storage.slot("work", Work {}, on.outside_change: hear_other_tab())
-live work = storage.slot("work", @earlier.value, area: :unsent, on.outside_change: hear_other_tab())
-pub live is_unreadable = @work.is_unreadable or (@work.found is none and @earlier.is_unreadable)
+live earlier =
+  storage.slot("work", Work {}, from_text: read_work, on.outside_change: hear_other_tab())
+
+live work = storage.slot(
+  "work",
+  @earlier.value,
+  from_text: read_work,
+  area: :unsent,
+  on.outside_change: hear_other_tab(),
+)
 
 // A tab starts on the recording that was opened last, and from then on has its own.
 live last_opened = storage.slot("sample", Sample.refund)
 pub var sample = @last_opened.value
+
+pub live is_unreadable = @work.is_unreadable
+  or (@work.found is none and @earlier.is_unreadable)
+  or @work.value.is_damaged(@sample)
 
 var dragged: Project? = none
 var history = undo.History<Project>.new(max_steps: 200)

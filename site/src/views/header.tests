@@ -1,3 +1,4 @@
+import json
 import test_tabs { TabStorageArea, open_tab }
 import ../page { choose, listed_leaks, says_unreadable, verdict }
 
@@ -62,7 +63,7 @@ test "damaged work is reported until an edit sets it aside, whichever release sa
     (`"last":199`, `"last":300`),      // A mask outlasts the recording.
     (`"frame":241`, `"frame":300`),    // So does a keyframe.
   )
-  (area, spare_key) = each((TabStorageArea.unsent, "work.unread"), (TabStorageArea.local, "work"))
+  area = each(TabStorageArea.unsent, TabStorageArea.local)
   tab.store(:unsent, "work", none)
   tab.store(area, "work", saved.replace(sound, damaged))
   tab.reload()
@@ -71,7 +72,11 @@ test "damaged work is reported until an edit sets it aside, whichever release sa
 
   tab.press("m")
   expect not says_unreadable(tab)
-  expect tab.stored(area, spare_key) == saved.replace(sound, damaged)
+  entry = json.parse(saved.replace(sound, damaged)).at("edited").item(0).raw().json()
+  expect (tab.stored(:unsent, "work") else "").ends_with(`"set_aside":[` + entry + "]}")
+  if area == :local {
+    expect tab.stored(:local, "work") == saved.replace(sound, damaged)
+  }
 }
 
 const first_release_work: Str = embed "../samples/first_release_work.json"
@@ -97,4 +102,13 @@ test "the page says when saved work can't be read" {
   tab.store(:unsent, "work", `{"edited":[["refund"`)
   tab.reload()
   expect says_unreadable(tab)
+
+  // It can't be told apart into recordings, so each has the warning, and any edit sets it all
+  // aside.
+  choose(tab, "Banning a spammer")
+  expect says_unreadable(tab)
+  tab.press("m")
+  choose(tab, "Refunding an order")
+  expect not says_unreadable(tab)
+  expect tab.stored(:unsent, "work.unread") == `{"edited":[["refund"`
 }
