@@ -43,6 +43,17 @@ test "a mask that outlasts one recording doesn't cost the work on another" {
   expect says_unreadable(tab) and mask_count(tab) == 0
 }
 
+test "a recording in which two masks share an id is damaged" {
+  tab = open_tab("/")
+  tab.click("Fix all")
+  choose(tab, "Rotating an API key")
+  tab.press("m")
+  api_key = look_at(tab, "Rotating an API key")
+  damage(tab, `"id":2,"name":"Email mask"`, `"id":1,"name":"Email mask"`)
+  expect look_at(tab, "Refunding an order") == (5, 5, true)
+  expect look_at(tab, "Rotating an API key") == api_key and api_key.0 == 1
+}
+
 // A recording's saved text, once it has been given two windows and two masks.
 fn entry_of(sample: Sample) -> Text {
   var project = sample.project()
