@@ -34,6 +34,7 @@ pub fn Project.add_mask(edit self, frame: Frame, box: KeyRect) {
 
 pub fn Project.remove_mask(edit self, id: Int) {
   claim every mask in old @masks { @masks.has(mask) == (mask.id != id) }
+  claim @masks.size >= old @masks.size - 1
   claim if have_own_ids(old @masks) { have_own_ids(@masks) }
 
   @masks.retain(mask => mask.id != id)

@@ -75,6 +75,8 @@ table Damage     | sound: Str        | damaged: Str {
   missing_field  | `"recording":`    | `"lost":`
   repeated_field | `"left":71`       | `"left":71,"left":72`
   unknown_case   | `"look":"notice"` | `"look":"banner"`
+  mask_id        | `"id":2,"name":`  | `"id":1,"name":`
+  window_id      | `"id":72,`        | `"id":71,`
   extra_item     | `,{"recording"`   | `,null,{"recording"`
 }
 
