@@ -102,9 +102,8 @@ masks, in each call that returns. Most of that code isn't proved free of panics.
   pixels that the audit took as masked, on just those frames. Each box has a width and a height
   above 0. The JSON also has every keyframe, the exact list of leaks, and the recording's title,
   size, length and frame rate (exports.stet).
-- **An edit to one mask leaves the others alone.** That holds for adding, changing and deleting one,
-  where masks are told apart by their ids. Adding, deleting and fixing never give two masks the same
-  id (project.stet, propose.stet). The ids in saved work aren't checked.
+- **An edit to one mask leaves the others alone.** That holds for adding, changing and deleting one.
+  No two masks of a project have the same id, and no two windows (project.stet).
 - **Masks stay in shape.** A box between two keyframes is never empty (mask.stet), and no proposal
   or *Fix all* takes a mask past the end of the recording (propose.stet, fix_all.stet).
 - **Damage stays in its own recording.** Once damaged work has been split into entries, each sound
@@ -114,12 +113,14 @@ masks, in each call that returns. Most of that code isn't proved free of panics.
 ## What's checked as it runs
 
 - `accept` checks on every call that a fix takes no cover away, and refuses a stale one that
-  would.
+  would, or whose mask's id has been taken.
 - A keyframe's box is checked to have a pixel when it's set. A mask is checked to lie within the
   recording whenever one is added, edited or accepted. The controls keep to both rules, so a failure
   is a bug, and ends that edit with nothing changed. It's proved that no code gets round the second
   check (project.stet).
-- Each recording's saved work is checked for both as it's read, and counts as damaged if it fails.
+- An edit to a mask is checked to keep its id, and one to the windows to keep their ids apart.
+- Each recording's saved work is checked as it's read, for its boxes, its frames and any id that two
+  masks or two windows share. It counts as damaged if it fails.
 
 ## What's only tested
 

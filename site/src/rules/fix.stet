@@ -57,10 +57,10 @@ pub spec fn Fix.room(self, recording: Recording, masks: [Mask], leak: Leak, fram
 }
 
 // A stretched mask keeps its id, and a new one has an id that's free.
-pub spec fn Fix.has_own_id(self, masks: [Mask]) -> Bool {
+pub fn Fix.has_own_id(self, masks: [Mask]) -> Bool {
   match @replaces {
     some(at) => masks.get(at)?.id == @mask.id
-    none => every mask in masks { mask.id != @mask.id }
+    none => masks.all(mask => mask.id != @mask.id)
   }
 }
 

@@ -109,8 +109,15 @@ spec fn is_on_the_way(
     and 0 <= (box.bottom - start.bottom) * steps - (end.bottom - start.bottom) * step < steps
 }
 
-// The page finds a mask by its id, so deleting one that shared its id would delete the other too.
-pub spec fn have_own_ids(masks: [Mask]) -> Bool { masks.all_distinct(mask => mask.id) }
+pub fn have_own_ids(masks: [Mask]) -> Bool {
+  claim result == masks.all_distinct(mask => mask.id)
+
+  for at, mask in masks {
+    if masks[..at].any(earlier => earlier.id == mask.id) { return false }
+  }
+
+  true
+}
 
 pub fn unused_id(masks: [Mask]) -> Int {
   claim every mask in masks { mask.id != result }

@@ -3,7 +3,7 @@ import json { Json }
 import ./fix { Fix, accept, keeps_cover }
 import ./fix_all { fix_all, is_all_sealed }
 import ./mask { Mask, have_own_ids, lie_within, unused_id }
-import ./recording { MockWindow, Recording }
+import ./recording { MockWindow, Recording, have_own_window_ids }
 import ./rect { KeyRect }
 import ./span { Frame }
 import ./track { Track }
@@ -11,11 +11,14 @@ import ./track { Track }
 pub type Project { pub readonly recording: Recording, pub readonly masks: List<Mask> = [] }
   // No mask is on, or has a keyframe, after the recording has ended.
   claim lie_within(@masks, @recording.frames)
+  // The page finds a mask or a window by its id, so deleting one that shared it would delete both.
+  claim have_own_ids(@masks) and have_own_window_ids(@recording.windows)
 
 pub Project is Json
 
 pub fn Project.new(take recording: Recording, take masks: List<Mask>) -> Project {
   require lie_within(masks, recording.frames)
+  require have_own_ids(masks) and have_own_window_ids(recording.windows)
 
   Project { recording, masks }
 }
@@ -26,7 +29,6 @@ pub fn Project.mask(self, id: Int?) -> Mask? { @masks.first_where(mask => mask.i
 pub fn Project.add_mask(edit self, frame: Frame, box: KeyRect) {
   require frame < @recording.frames
   claim @masks.last() is some(added) and identical(@masks, old @masks + [added])
-  claim if have_own_ids(old @masks) { have_own_ids(@masks) }
 
   id = unused_id(@masks)
   @masks.push(Mask { id, name: "Mask {id}", span: @recording.whole(), path: Track(frame, box) })
@@ -35,7 +37,6 @@ pub fn Project.add_mask(edit self, frame: Frame, box: KeyRect) {
 pub fn Project.remove_mask(edit self, id: Int) {
   claim every mask in old @masks { @masks.has(mask) == (mask.id != id) }
   claim @masks.size >= old @masks.size - 1
-  claim if have_own_ids(old @masks) { have_own_ids(@masks) }
 
   @masks.retain(mask => mask.id != id)
 }
@@ -48,27 +49,25 @@ pub fn Project.change_mask(edit self, id: Int, change: fn(edit Mask)) {
   var changed = copy @masks[at]
   change(edit changed)
   if not changed.lies_within(@recording.frames) { panic("the controls stop at the last frame") }
+  if changed.id != id { panic("no control changes an id") }
   @masks[at] = changed
 }
 
 pub fn Project.accept(edit self, fix: Fix) {
   require fix.mask.lies_within(@recording.frames)
   claim @recording == old @recording and keeps_cover(old @masks, @masks)
-  claim if fix.only_adds_to(old @masks) {
+  claim if fix.only_adds_to(old @masks) and fix.has_own_id(old @masks) {
     fix.is_the_only_change(old @masks, @masks)
   } else {
     identical(self, old self)
   }
 
-  claim if have_own_ids(old @masks) and fix.has_own_id(old @masks) { have_own_ids(@masks) }
-
-  accept(edit @masks, fix)
+  if fix.has_own_id(@masks) { accept(edit @masks, fix) }
 }
 
 pub fn Project.fix_all(edit self) {
   claim @recording == old @recording and keeps_cover(old @masks, @masks)
   claim is_all_sealed(@recording, @masks)
-  claim if have_own_ids(old @masks) { have_own_ids(@masks) }
 
   fix_all(@recording, edit @masks)
 }
@@ -78,11 +77,14 @@ pub fn Project.window(self, id: Int?) -> MockWindow? {
 }
 
 pub fn Project.change_windows(edit self, change: fn(edit List<MockWindow>)) {
-  change(edit @recording.windows)
+  var changed = copy @recording.windows
+  change(edit changed)
+  if not have_own_window_ids(changed) { panic("a new window gets an id that's free") }
+  @recording.windows = changed
 }
 
 pub fn Project.change_window(edit self, id: Int, change: fn(edit MockWindow)) {
-  if edit @recording.windows.first_where(window => window.id == id) is some(window) {
-    change(edit window)
-  }
+  @change_windows(windows => {
+    if edit windows.first_where(window => window.id == id) is some(window) { change(edit window) }
+  })
 }

@@ -18,3 +18,9 @@ test "a project isn't read if a mask goes past its last frame" {
   expect json.try_decode<Project>(text.replace(`"last":5`, `"last":11`)) is not none
   expect json.try_decode<Project>(text.replace(`"last":5`, `"last":12`)) is none
 }
+
+test "a fix is refused if its new mask's id has been taken since" {
+  var project = example()
+  project.accept(Fix { mask: still_mask(pin_box, frames(6, 11)), replaces: none })
+  expect project == example()
+}

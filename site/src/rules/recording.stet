@@ -34,6 +34,16 @@ pub data MockWindow {
   path: Track<Pose>,
 }
 
+pub fn have_own_window_ids(windows: [MockWindow]) -> Bool {
+  claim result == windows.all_distinct(window => window.id)
+
+  for at, window in windows {
+    if windows[..at].any(earlier => earlier.id == window.id) { return false }
+  }
+
+  true
+}
+
 // The windows are listed from back to front.
 pub data Recording { title: Text, frames: Size, windows: List<MockWindow> }
   where 0 < frames <= max_frames

@@ -48,8 +48,8 @@ fn Motion.span(self) -> Span {
   frames(min(one, other), max(one, other))
 }
 
-fn Motion.window(self, x: Int, y: Int) -> MockWindow {
-  var window = MockWindow { ..window_at(x, y), span: @span() }
+fn Motion.window(self, id: Int, x: Int, y: Int) -> MockWindow {
+  var window = MockWindow { ..window_at(x, y), id, span: @span() }
   for move in @moves {
     window.path.set(move.frame, Pose { x: x + move.x, y: y + move.y, scroll: move.extra })
   }
@@ -67,7 +67,7 @@ fn Motion.mask(self, id: Int) -> Mask {
 }
 
 pub fn Scene.recording(self) -> Recording {
-  recording_of([@window.window(-100, -20), @front.window(40, 30)])
+  recording_of([@window.window(1, -100, -20), @front.window(2, 40, 30)])
 }
 
 pub fn Scene.all_masks(self) -> List<Mask> { [@masks[0].mask(1), @masks[1].mask(2)] }
