@@ -1,4 +1,5 @@
 import browser
+import widgets/dialog
 import widgets/toasts
 import widgets/tooltips
 import ./state/keys
@@ -25,6 +26,7 @@ view Page() {
       <Timeline/>
     </main>
     <Sidebar/>
+    <dialog.ConfirmDialog/>
     <toasts.ToastList/>
     <tooltips.Tooltips/>
   </div>

@@ -82,7 +82,10 @@ fn make(tab: BrowserTab, kind: Edit) {
     :draw => page.drag(tab, (700, 450), (800, 500))
     :undo => tab.click("Undo")
     :redo => tab.click("Redo")
-    :start_over => choose(tab, "Start this recording over")
+    :start_over => {
+      choose(tab, "Start this recording over")
+      tab.click("Start over")
+    }
     :add_window => {
       tab.click(role(:tab, "Recording"))
       tab.click("Add window")

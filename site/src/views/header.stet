@@ -1,5 +1,6 @@
 // The bar along the top of the page.
 import icons { Icon }
+import widgets/dialog
 import widgets/menus
 import ../samples/samples { Sample }
 import ../state/editor
@@ -38,6 +39,18 @@ pub view Header() {
   if @is_exporting { <ExportDialog on.close={@is_exporting = false}/> }
 }
 
+action ask_to_start_over() {
+  skip if running
+
+  is_confirmed = await dialog.confirm(
+    "Start “{editor.sample.title}” over?",
+    detail: "All your edits to this recording will go.",
+    accept: "Start over",
+    is_destructive: true,
+  )
+  if is_confirmed { editor.start_over() }
+}
+
 view RecordingMenu() {
   <menus.Menu class="chooser" aria-label="Choose a recording">
     view label() {
@@ -53,6 +66,6 @@ view RecordingMenu() {
       </menus.RadioItem>
     }
     <hr/>
-    <menus.MenuItem on.click={editor.start_over()}>"Start this recording over"</menus.MenuItem>
+    <menus.MenuItem on.click={ask_to_start_over()}>"Start this recording over"</menus.MenuItem>
   </menus.Menu>
 }
