@@ -8,10 +8,15 @@ import ./recording { screen }
 import ./rect { KeyRect, Pixel, Rect }
 import ./span { Span, frames_a_second }
 
-pub table Format | title: Str | file_name: Str | summary: Str {
-  json           | "JSON"     | "masks.json"   | "Each mask's frames, keyframes and exact boxes, and any leaks that are left."
-  csv            | "CSV"      | "masks.csv"    | "A row for each run of frames on which a mask stands still."
-  ffmpeg         | "FFmpeg"   | "masks.txt"    | "A video filter that draws each box in black on its frames."
+pub table Format | title: Str | extension: Str | summary: Str {
+  json           | "JSON"     | "json"         | "Each mask's frames, keyframes and exact boxes, and any leaks that are left."
+  csv            | "CSV"      | "csv"          | "A row for each run of frames on which a mask stands still."
+  ffmpeg         | "FFmpeg"   | "txt"          | "A video filter that draws each box in black on its frames."
+}
+
+// A CSV or a filter has nowhere but its name to say that it leaks.
+pub fn Format.file_name(self, leaks: [Leak]) -> Text {
+  if leaks.is_empty() { "masks.{@extension}" } else { "masks-leaking.{@extension}" }
 }
 
 pub fn Format.write(self, project: Project) -> Text {

@@ -18,6 +18,12 @@ test "CSV has a row for each box" {
   ]
 }
 
+test "a name that looks like a formula goes into the CSV as it is" {
+  var project = example()
+  project.change_mask(1, mask => mask.name = "=1+1")
+  expect Format.csv.write(project).lines()[1] == `"=1+1",1,5,112,44,48,24`
+}
+
 test "the FFmpeg filter draws each box on its frames" {
   expect Format.ffmpeg.write(example()).lines() == [
     "drawbox=x=112:y=44:w=48:h=24:c=black:t=fill:enable='between(n,1,5)',",

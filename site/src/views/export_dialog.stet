@@ -5,12 +5,15 @@ import extra/code_view
 import widgets/dialog
 import widgets/tabs
 import ../rules/exports { Format }
+import ../rules/recording { screen }
+import ../rules/span { frames_a_second }
 import ../state/editor
 import ../state/fixes
 
 pub view ExportDialog(on.close) {
   var format = Format.json
   live text = @format.write(editor.project)
+  live file_name = @format.file_name(editor.leaks)
 
   <dialog.Dialog class="export" aria-label="Export masks" on.close={on.close()}>
     <div class="stack">
@@ -32,17 +35,15 @@ pub view ExportDialog(on.close) {
       </tabs.Tabs>
       <tabs.Panel id="formats" class="stack">
         <p class="muted">
-          "{@format.summary} Frames count from 0, and a range includes both ends."
+          "{@format.summary} The boxes are for a video of {screen.width()} by {screen.height()} "
+          "pixels at {frames_a_second} frames a second. "
+          "Frames count from 0, and a range includes both ends."
         </p>
-        <code_view.Code text={@text} title={@format.file_name}/>
+        <code_view.Code text={@text} title={@file_name}/>
       </tabs.Panel>
       <footer class="row">
         <button class="end" on.click={on.close()}>"Close"</button>
-        <button
-          class="primary"
-          autofocus
-          on.click={Files.download(File([@text], @format.file_name))}
-        >
+        <button class="primary" autofocus on.click={Files.download(File([@text], @file_name))}>
           <Icon name={icons.download}/>"Download"
         </button>
       </footer>
