@@ -74,6 +74,8 @@ The brief leaves these open, and they were decided so:
 - Windows ease between keyframes. Masks move at a steady speed, with their edges rounded outward.
 - A mask that you draw lasts for the whole recording until you trim it. A mask's box has at least
   one pixel, though it may be off the screen. Its frames and keyframes lie within the recording.
+- Saved work that was written by hand may give two fields the same label, window title and row. The
+  later one then gets its window's place from the back as well: "Phone (Live chat) #2".
 - An export with leaks is allowed, with a warning. It never includes a field's value.
 - Each recording's edits are saved in the browser, and each tab has its own recording open. Undo is
   forgotten on a reload, on opening another recording, and when another tab changes this one. If a
@@ -89,6 +91,8 @@ masks, in each call that returns. Most of that code isn't proved free of panics.
   of its visible pixels under a mask on each frame (audit.stet).
 - **The list of leaks is exact.** A field is listed for a frame just when it's private and a pixel
   of it shows. No leak is repeated or split, and they're in the order that they begin (audit.stet).
+- **Each private field has its own name.** Every one gets a name, and no two get the same
+  (names.stet). How a name is worded, and that the page shows it, are only tested.
 - **Masks and windows are where their keyframes put them.** Between two keyframes, a mask is rounded
   outward from its steady path by less than a pixel, and a window is less than a pixel from its
   curve (mask.stet, recording.stet). Setting or removing a keyframe changes no other (track.stet).

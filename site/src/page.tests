@@ -1,5 +1,5 @@
 // Helpers for the page tests.
-import test_tabs { BrowserTab, css }
+import test_tabs { BrowserTab, css, role }
 
 // The x, y, width and height of a <rect> on the stage.
 pub fn drawn_box(tab: BrowserTab, selector: Str) -> Text {
@@ -39,6 +39,11 @@ pub fn drag(tab: BrowserTab, from: (Int, Int), to: (Int, Int)) {
 pub fn choose(tab: BrowserTab, item: Str) {
   tab.click("Choose a recording")
   tab.click(item)
+}
+
+pub fn add_window(tab: BrowserTab, app: Str) {
+  tab.click("Add window")
+  tab.click(role(:menuitem, app))
 }
 
 // Presses on a frame of a lane and moves along it by some frames, without letting go.

@@ -1,5 +1,6 @@
 // Finds every pixel of every private field that shows, on every frame.
 import ./mask { Mask, is_covered, mask_boxes }
+import ./names { FieldNames }
 import ./recording { Field, MockWindow, Recording, screen }
 import ./rect { Pixel, Rect }
 import ./region
@@ -7,9 +8,7 @@ import ./span { Span, are_apart, runs }
 
 pub data Leak { field: Field, span: Span }
 
-pub fn Leak.label(self, recording: Recording) -> Text {
-  "{recording.label(@field)}, {@span.label()}"
-}
+pub fn Leak.label(self, names: FieldNames) -> Text { "{names.of(@field)}, {@span.label()}" }
 
 pub data Verdict { key field: Field, leaks: List<Span> }
 

@@ -3,6 +3,7 @@ import json { Json }
 import ./audit { Leak, are_the_leaks, judge_all, leaks_in_order, the_list_is_exact }
 import ./holds { holds }
 import ./mask { Mask }
+import ./names { FieldNames }
 import ./project { Project }
 import ./recording { screen }
 import ./rect { KeyRect, Pixel, Rect }
@@ -61,11 +62,12 @@ fn report(project: Project) -> Report {
 
   recording = project.recording
   leaks = leaks_in_order(judge_all(recording, project.masks))
+  names = FieldNames(recording)
   proof the_list_is_exact(recording, project.masks)
   Report {
     recording: recording.title,
     frames: recording.whole(),
-    leaks: leaks.map(leak => LeakEntry { field: recording.label(leak.field), frames: leak.span }),
+    leaks: leaks.map(leak => LeakEntry { field: names.of(leak.field), frames: leak.span }),
     masks: project.masks.map(mask_entry),
   }
 }
@@ -129,7 +131,7 @@ spec fn Report.describes(self, project: Project) -> Bool {
     are_the_leaks(leaks, recording, masks)
       and @leaks.size == leaks.size
       and (every i, leak in leaks {
-        @leaks[i].frames == leak.span and @leaks[i].field == recording.label(leak.field)
+        @leaks[i].frames == leak.span and @leaks[i].field == FieldNames(recording).of(leak.field)
       })
   }
 

@@ -3,6 +3,7 @@ import ./audit { Leak, exposed }
 import ./fit { Target, are_one_to_a_frame, asks_for, fit, merge }
 import ./fix { Fix }
 import ./mask { Mask, is_covered, lie_within, unused_id }
+import ./names { FieldNames }
 import ./recording { Field, Recording }
 import ./rect { KeyRect, Pixel }
 import ./region
@@ -50,7 +51,7 @@ fn new_mask(recording: Recording, masks: [Mask], leak: Leak) -> Fix {
   opening = targets.first() else panic("a leak shows something")
   mask = Mask {
     id: unused_id(masks),
-    name: "{recording.label(leak.field)} patch",
+    name: "{FieldNames(recording).of(leak.field)} patch",
     span: leak.span,
     path: fit(Track(opening.frame, opening.ideal), targets),
   }

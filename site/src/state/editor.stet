@@ -3,6 +3,7 @@ import storage
 import extra/undo
 import widgets/toasts
 import ../rules/audit { judge_all, leaks_in_order }
+import ../rules/names { FieldNames }
 import ../rules/project { Project }
 import ../samples/samples { Sample }
 import ./work { Work, read_work }
@@ -35,6 +36,7 @@ var history = undo.History<Project>.new(max_steps: 200)
 pub live settled: Project = @work.value.project(@sample)
 pub live project: Project = @dragged else @settled
 pub live recording = @project.recording
+pub live field_names = FieldNames(@recording)
 pub live masks = @project.masks
 pub live verdicts = judge_all(@recording, @masks)
 pub live leaks = leaks_in_order(@verdicts)

@@ -37,11 +37,11 @@ view LeakItem(leak: Leak, is_open: Bool) {
   <li class.open={is_open}>
     <button
       class="plain summary"
-      aria-label={leak.label(editor.recording)}
+      aria-label={leak.label(editor.field_names)}
       aria-expanded={is_open}
       on.click={if is_open { selection.close_leak() } else { selection.open_leak(leak) }}
     >
-      <strong>{editor.recording.label(leak.field)}</strong>
+      <strong>{editor.field_names.of(leak.field)}</strong>
       " {leak.span.label()} "
       <span class="badge danger">{leak.span.length().with_noun("frame", "frames")}</span>
     </button>

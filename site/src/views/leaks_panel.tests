@@ -1,5 +1,6 @@
-import test_tabs { css, open_tab }
-import ../page { listed_leaks, verdict }
+import json
+import test_tabs { BrowserTab, css, open_tab, role }
+import ../page { add_window, choose, enter, listed_leaks, verdict }
 
 with test_tabs
 
@@ -47,4 +48,49 @@ test "nothing is called safe, and the export warns, until the very last leak is 
   tab.click("Fix all first")
   tab.click("Close")
   expect tab.count(css(".verdict.leaking")) == 0 and tab.count(css(".verdict.safe")) == 1
+}
+
+// The list, the timeline and the JSON each have these leaks, which last from first frame to last.
+fn expect_names(tab: BrowserTab, names: [Str]) {
+  tab.click(role(:tab, "Leaks"))
+  expect listed_leaks(tab) == names.map(name => "{name} frames 0–299 300 frames")
+  expect tab.texts(css(".lane[aria-label$=' leaks'] .name")) == names.map(name => "{name}")
+  for name in names { expect tab.is_visible("Leak of {name}, frames 0–299") }
+
+  for step in ["Export", "Download", "Close"] { tab.click(step) }
+  report = json.parse(tab.downloads().last()?.text() else "")
+  expect report.at("leaks").list(f: leak => leak.at("field").text()) == names.map(name => "{name}")
+}
+
+test "fields with one label are told apart by their windows, for as long as both are private" {
+  tab = open_tab("/")
+  choose(tab, "Your own recording")
+  for _ in 0..2 { add_window(tab, "Live chat") }
+  enter(tab, "X", "580")
+  expect_names(tab, [
+    "Phone (Live chat)",
+    "Address (Live chat)",
+    "Phone (Live chat 2)",
+    "Address (Live chat 2)",
+  ])
+
+  tab.click(role(:tab, "Recording"))
+  tab.click("Phone: +1 202 555 0147")
+  expect_names(tab, ["Phone", "Address (Live chat)", "Address (Live chat 2)"])
+}
+
+test "in one window they're told apart by their rows, and a patch keeps the name that it's given" {
+  tab = open_tab("/")
+  choose(tab, "Your own recording")
+  add_window(tab, "Members")
+  for row in ["Posts: 12, none flagged", "Posts: 3, none flagged"] { tab.click(row) }
+  expect_names(tab, ["juniper", "Posts (Members, row 3)", "moss_art", "Posts (Members, row 6)"])
+  tab.click("Posts (Members, row 6), frames 0–299")
+  tab.click("Accept: Follow it with a new mask")
+
+  tab.click(role(:tab, "Recording"))
+  tab.click("Posts: 12, none flagged")
+  tab.click(role(:tab, "Masks"))
+  expect tab.is_visible(role(:group, "Posts is safe"))
+  expect tab.texts(css(".masks .summary strong")) == ["Posts (Members, row 6) patch"]
 }

@@ -5,6 +5,7 @@ import json
 import test_tabs { browser_only, css, open_tab }
 import ../page { seek }
 import ../rules/audit { judge_all, leaks_in_order }
+import ../rules/names { FieldNames }
 import ../rules/project { Project }
 import ../rules/recording { Pose }
 import ../rules/rect { Pixel }
@@ -205,7 +206,7 @@ fn scrolled_terminal(first_mask_top: Int) -> Project {
 
 fn leak_labels(project: Project) -> List<Text> {
   leaks = leaks_in_order(judge_all(project.recording, project.masks))
-  leaks.map(leak => leak.label(project.recording))
+  leaks.map(leak => leak.label(FieldNames(project.recording)))
 }
 
 test "a mask that ends at a title bar leaves no hairline of the letters" {

@@ -55,7 +55,7 @@ view Ruler() {
 }
 
 view FieldLane(verdict: Verdict) {
-  label = editor.recording.label(verdict.field)
+  label = editor.field_names.of(verdict.field)
 
   <Lane role="group" aria-label="{label} {if verdict.is_safe() { "is safe" } else { "leaks" }}">
     view name() {
@@ -85,8 +85,8 @@ view LeakBar(leak: Leak) {
     class="plain leak"
     class.open={selection.leak == leak}
     tabindex="-1"
-    aria-label="Leak of {leak.label(editor.recording)}"
-    data-tip={leak.label(editor.recording)}
+    aria-label="Leak of {leak.label(editor.field_names)}"
+    data-tip={leak.label(editor.field_names)}
     style.left="{percent(F64(leak.span.first))}%"
     style.width="{percent(F64(leak.span.length()))}%"
     on.click={selection.open_leak(leak)}
