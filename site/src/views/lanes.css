@@ -1,24 +1,25 @@
 .lane {
   display: grid;
   grid-template-columns: min(170px, 32%) minmax(0, 1fr);
-  height: 22px;
+  min-height: 22px;
   padding-right: 16px;
 }
 
+/* A long name wraps, since its end may be all that tells it from another. */
 .name {
   display: flex;
   align-items: center;
   gap: 6px;
-  padding: 0 12px;
-  overflow: hidden;
-  white-space: nowrap;
+  padding: 2px 8px 2px 12px;
+  line-height: 1.2;
+  overflow-wrap: anywhere;
 }
 
 .track { position: relative; cursor: col-resize; touch-action: pan-y; }
 
 .bar {
   position: absolute;
-  inset-block: 5px;
+  inset-block: calc(50% - 6px);
   min-width: 2px;
   border-radius: 3px;
   pointer-events: none;

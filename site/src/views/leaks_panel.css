@@ -1,4 +1,8 @@
 .leaks { --tone: var(--leak); }
+
+/* After a long name, the frames go whole onto the next line. */
+.what { display: flex; flex-wrap: wrap; column-gap: 8px; }
+
 figure { margin: 0; }
 
 figure svg {

@@ -41,8 +41,10 @@ view LeakItem(leak: Leak, is_open: Bool) {
       aria-expanded={is_open}
       on.click={if is_open { selection.close_leak() } else { selection.open_leak(leak) }}
     >
-      <strong>{editor.field_names.of(leak.field)}</strong>
-      " {leak.span.label()} "
+      <span class="what">
+        <strong>{editor.field_names.of(leak.field)}</strong>
+        " {leak.span.label()} "
+      </span>
       <span class="badge danger">{leak.span.length().with_noun("frame", "frames")}</span>
     </button>
     if is_open {

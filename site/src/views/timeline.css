@@ -33,7 +33,7 @@
 /* A leak is taller than the cover round it, so that color isn't all that tells them apart. */
 .leak {
   position: absolute;
-  inset-block: 2px;
+  inset-block: calc(50% - 9px);
   min-width: 4px;
   min-height: 0;
   padding: 0;

@@ -64,7 +64,7 @@ view FieldLane(verdict: Verdict) {
       } else {
         <Icon class="leaky" name={icons.eye}/>
       }
-      {label}
+      <span>{label}</span>
     }
     <InView field={verdict.field}/>
     for span in verdict.leaks key span.first {

@@ -1,4 +1,5 @@
-import test_tabs { BrowserTab, css, open_tab, role }
+import test_tabs { BoundingBox, BrowserTab, css, open_tab, role }
+import ../page { add_window, choose }
 
 with test_tabs
 
@@ -41,4 +42,35 @@ test "a leak or a keyframe takes the playhead to its frame" {
   expect tab.is_visible("Frame 240")
   tab.click(role(:img, "Email mask, keyframe 85"))
   expect tab.is_visible("Frame 85")
+}
+
+fn encloses(outer: BoundingBox, inner: BoundingBox) -> Bool {
+  outer.x <= inner.x
+    and outer.y <= inner.y
+    and inner.x + inner.width <= outer.x + outer.width
+    and inner.y + inner.height <= outer.y + outer.height
+}
+
+test "no name is cut off in the timeline or the lists, even on a phone" {
+  set_time_limit(120s)
+  tab = open_tab("/")
+  choose(tab, "Your own recording")
+  for _ in 0..2 { add_window(tab, "Members") }
+  for row in ["Posts: 12, none flagged", "Posts: 3, none flagged"] { tab.click(row) }
+  tab.click(role(:tab, "Leaks"))
+  tab.click("Posts (Members 2, row 6), frames 0–299")
+  tab.click("Accept: Follow it with a new mask")
+
+  for width in [1280, 390, 320] {
+    tab.resize(width, 800)
+    for panel in ["Leaks", "Masks"] {
+      tab.click(role(:tab, panel))
+      expect not tab.overflows_horizontally(css("html, .lane .name, .name > *, .summary"))
+    }
+
+    lanes = tab.bounding_boxes(css(".group .lane"))
+    names = tab.bounding_boxes(css(".group .name > :is(span, button)"))
+    expect names.size == lanes.size
+    for i, name in names { expect encloses(lanes[i], name) }
+  }
 }
