@@ -14,9 +14,9 @@ been tried only in Chromium.
 
 ## Open questions
 
-- **Whose is saved work that has lost its recording's name?** There's no telling, so its text is
-  kept, and the warning is on each recording that has no saved work of its own until that one is
-  edited. The alternative is to warn on none.
+- **Which recording should warn when damage hits the name in its saved work?** The page can't tell
+  whose that work was. So it keeps the text, and warns on each recording that has no saved work,
+  until that one is edited. The alternative is to warn on none.
 
 ## Using it
 
@@ -124,7 +124,7 @@ masks, in each call that returns. Most of that code isn't proved free of panics.
   check (project.stet).
 - An edit to a mask is checked to keep its id, and one to the windows to keep their ids apart.
 - Each recording's saved work is checked as it's read, for its boxes, its frames and any id that two
-  masks or two windows share. It counts as damaged if it fails.
+  masks or two windows share. It counts as damaged if it fails, or if it was saved twice.
 
 ## What's only tested
 
@@ -140,14 +140,14 @@ masks, in each call that returns. Most of that code isn't proved free of panics.
 - That other programs read the exports as they're meant, and that none depends on a private value's
   letters. The proofs take the layout of a CSV row and of a filter as given. Tests read all three
   formats back, but the filter hasn't been run through FFmpeg.
-- All that the page does: showing the verdict and the list of leaks, downloading, drawing, dragging,
-  keys, Undo, saving, sharing work between tabs, and reading work that the first release saved.
-  test/crash.py kills Chromium, and finds the work again.
+- All that the page does: showing the verdict and the list of leaks, naming and downloading a file,
+  drawing, dragging, keys, Undo, starting over, saving, sharing work between tabs, and reading work
+  that the first release saved. test/crash.py kills Chromium, and finds the work again.
 
 ## The code
 
 In site/src, rules/ has plain functions with no page in them, samples/ has the mock recordings,
-state/ has the vars and the edits, and views/ draws them.
+state/ has the vars, the edits and the saved work, and views/ draws them.
 
 It uses Stet's look, icons, tabs, menus, dialog, toasts, tooltips, shortcuts, sortable, code_view
 and undo. These parts might have fitted, and were left:
