@@ -12,12 +12,6 @@ been tried only in Chromium.
     stet test --scripts   # also compares screenshots and kills a browser, which needs Python 3
     stet prove            # proves the claims
 
-## Open questions
-
-- **Which recording should warn when damage hits the name in its saved work?** The page can't tell
-  whose that work was. So it keeps the text, and warns on each recording that has no saved work,
-  until that one is edited. The alternative is to warn on none.
-
 ## Using it
 
 - **Leaks** lists each leak. Open one to see its worst frame enlarged, and accept a fix, which
@@ -33,7 +27,8 @@ Press `?` for the keyboard shortcuts.
 
 ## The rules
 
-1. A field is called safe only if every visible pixel of it is covered on every frame.
+1. A field is called safe only if every pixel of it that shows, in that frame's order of windows, is
+   covered on every frame.
 2. Leaks are listed as exact frame ranges, even when they're one frame long.
 3. Accepting a proposed fix never uncovers something that was covered.
 4. No two private fields of a recording have the same name.
@@ -42,9 +37,29 @@ Press `?` for the keyboard shortcuts.
 6. Damage to one recording's saved work never costs the work on another. That one opens as new, with
    a warning until it's edited, and its text stays in the browser's storage. If the saved text can't
    be told apart into recordings, they all have the warning, and the next edit sets all of it aside.
+   Damage that can't be traced to a recording warns on each one that has no saved work.
+7. Changing the length never alters a frame that's kept. Every window and mask is where it was, to
+   the pixel, and the same fields leak.
 
 The owner has settled these:
 
+- A recording has 1 to 1,800 frames. Lengthening holds the last frame: each window and mask that was
+  on then runs to the new end, standing still, and the others keep their ranges. Shortening leaves
+  no range, keyframe or mark past the end, and adds keyframes only to something whose kept frames
+  would otherwise change. A window or mask that begins past the new end goes, after a question that
+  names it. Cancel changes nothing.
+- *Bring to front* puts a mark on a window, at the playhead. On any frame, the window with the
+  latest mark so far is in front, then the one with the next latest, whenever they opened. Those
+  with no mark yet are behind, in the list's order, which also settles marks on one frame. The
+  picture, clicks on it, the leaks, the fixes and the exports all go by that order.
+- A window is 160 to 960 pixels wide and 68 to 540 high, with up to 60 rows. A title or a label has
+  1 to 40 characters, and a value up to 80. No two windows may be given one title.
+- A new row comes last, and starts private, with a stand-in value. A row with no value is a heading,
+  and can't be private. Emptying a private value is refused.
+- A refusal says why, and changes nothing. A number outside its limits becomes the nearest limit.
+- Editing a window's title, size or rows changes no mask and no keyframe, even if that leaves it
+  scrolled past its last row.
+- In the picture, a long title or label is cut short, and a value's letters stay inside its box.
 - *Start this recording over* asks first. The question names the recording and says that its edits
   will go, and Cancel has the focus. Cancel or Escape changes nothing, not even Undo or Redo.
   Confirming is one step of Undo.
@@ -70,7 +85,7 @@ The brief leaves these open, and they were decided so:
 - A field is the whole tinted box round its text. It's visible where it's on the screen, inside its
   open window, below the title bar and behind no open window. Several masks may share its cover.
 - The screen is 960 by 540 pixels, at 30 frames a second. Frames count from 0, and a range includes
-  both ends. A recording's length is fixed, and its windows keep one order throughout.
+  both ends.
 - Windows ease between keyframes. Masks move at a steady speed, with their edges rounded outward.
 - A mask that you draw lasts for the whole recording until you trim it. A mask's box has at least
   one pixel, though it may be off the screen. Its frames and keyframes lie within the recording.
