@@ -1,7 +1,7 @@
 // Finds every pixel of every private field that shows, on every frame.
 import ./mask { Mask, is_covered, mask_boxes }
 import ./names { FieldNames }
-import ./recording { Field, MockWindow, Recording, screen }
+import ./recording { Field, Recording, screen }
 import ./rect { Pixel, Rect }
 import ./region
 import ./span { Span, are_apart, runs }
@@ -84,18 +84,21 @@ pub fn exposed(recording: Recording, masks: [Mask], field: Field, frame: Int) ->
   in_view = window.value_box(field.row, pose).overlap(window.viewport(pose)).overlap(screen)
   if in_view.is_empty() { return [] }
 
-  in_front = recording.windows[field.window + 1..]
-  region.without(in_view, mask_boxes(masks, frame) + outlines(in_front, frame))
+  in_front = outlines_in_front(recording, field.window, frame)
+  region.without(in_view, mask_boxes(masks, frame) + in_front)
 }
 
-fn outlines(windows: [MockWindow], frame: Int) -> List<Rect> {
+// The open windows that are in front of the one at this position.
+pub fn outlines_in_front(recording: Recording, at: Size, frame: Int) -> List<Rect> {
   claim every pixel: Pixel {
-    region.has(result, pixel) == (any window in windows { window.occupies(frame, pixel) })
+    region.has(result, pixel) == recording.is_hidden(at, frame, pixel)
   }
 
   var boxes = List<Rect>()
-  for window in windows {
-    if window.span.has(frame) { boxes.push(window.outline(window.pose_at(frame))) }
+  for front, window in recording.windows {
+    if window.span.has(frame) and recording.is_in_front(front, at, frame) {
+      boxes.push(window.outline(window.pose_at(frame)))
+    }
   }
 
   boxes

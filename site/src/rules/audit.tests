@@ -1,5 +1,5 @@
-import ./recording { Pose }
-import ./scenes { Scene, frames, pin, pin_box, recording_of, still_mask, window_at }
+import ./recording { MockWindow, Pose }
+import ./scenes { Scene, frames, pin, pin_box, played_stack, recording_of, still_mask, window_at }
 
 fn leaks_of(take windows: List<MockWindow>, masks: [Mask]) -> List<Span> {
   judge(recording_of(windows), masks, pin).leaks
@@ -28,6 +28,12 @@ test "a window in front hides a field while it's open, and one behind hides noth
   expect judge(behind, [], Field { window: 1, row: 0 }).leaks == [frames(0, 11)]
 }
 
+test "a window hides a field from its mark on, until the field's own window has a later one" {
+  other = MockWindow { ..window_at(100, 20), marks: [3, 9] }
+  recording = recording_of([other, MockWindow { ..window_at(0, 0), marks: [8] }])
+  expect judge(recording, [], Field { window: 1, row: 0 }).leaks == [frames(0, 2), frames(8, 8)]
+}
+
 test "a field stops leaking once its last row has scrolled under the title bar" {
   // It has 36 pixels to go, and an eased scroll is half done at half time.
   var window = window_at(0, 0)
@@ -50,7 +56,8 @@ fn is_painted_with(
   pixel: Pixel,
 ) -> Bool {
   var is_field = false
-  for at, window in recording.windows {
+  for at in played_stack(recording, frame) {
+    window = recording.windows[at]
     pose = window.pose_at(frame)
     if window.span.has(frame) and window.outline(pose).has(pixel) {
       is_field = at == field.window

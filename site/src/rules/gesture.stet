@@ -1,7 +1,7 @@
 // What dragging on the stage does to a project.
 import ./mask { Mask }
 import ./project { Project }
-import ./recording { MockWindow, Pose }
+import ./recording { MockWindow, Pose, Recording }
 import ./rect { Pixel, Rect }
 import ./span { Frame }
 
@@ -65,8 +65,9 @@ pub fn mask_gesture(masks: [Mask], selected: Mask?, frame: Int, pixel: Pixel) ->
 
 const scroll_bar_width = 18
 
-pub fn window_gesture(windows: [MockWindow], frame: Int, pixel: Pixel) -> Gesture {
-  for window in reverse windows {
+pub fn window_gesture(recording: Recording, frame: Int, pixel: Pixel) -> Gesture {
+  for at in reverse recording.stack(frame) {
+    window = recording.windows[at]
     pose = window.pose_at(frame)
     if not (window.span.has(frame) and window.outline(pose).has(pixel)) { continue }
     viewport = window.viewport(pose)

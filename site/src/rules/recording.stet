@@ -32,6 +32,8 @@ pub data MockWindow {
   rows: List<Row>,
   span: Span,
   path: Track<Pose>,
+  // The frames on which it's brought to the front.
+  marks: List<Frame> = [],
 }
 
 pub fn have_own_window_ids(windows: [MockWindow]) -> Bool {
@@ -44,7 +46,7 @@ pub fn have_own_window_ids(windows: [MockWindow]) -> Bool {
   true
 }
 
-// The windows are listed from back to front.
+// The windows are listed from back to front, as they are until one is brought to the front.
 pub data Recording { title: Text, frames: Size, windows: List<MockWindow> }
   where 0 < frames <= max_frames
 
@@ -155,6 +157,59 @@ pub fn MockWindow.max_scroll(self) -> Int {
   max(0, title_height + top_margin + @rows.size * row_height - @height)
 }
 
+pub fn MockWindow.bring_to_front(edit self, frame: Frame) {
+  if @marks.has(frame) { return }
+  @marks.push(frame)
+  @marks.sort()
+}
+
+pub fn MockWindow.remove_mark(edit self, frame: Int) { @marks.retain(mark => mark != frame) }
+
+// Its latest mark up to this frame, or -1 if it has none yet.
+fn MockWindow.latest_mark(self, frame: Int) -> Int {
+  claim every mark in @marks { mark > frame or mark <= result }
+  claim result == -1 or (result <= frame and @marks.any(mark => mark == result))
+
+  var latest = -1
+  for mark in @marks {
+    if latest < mark <= frame { latest = mark }
+  }
+
+  latest
+}
+
+// Whether one window is in front of another on a frame, by their positions in the list.
+pub fn Recording.is_in_front(self, one: Size, other: Size, frame: Int) -> Bool {
+  claim result == @outranks(one, other, frame)
+
+  (mark, other_mark) = (@windows[one].latest_mark(frame), @windows[other].latest_mark(frame))
+  mark > other_mark or (mark == other_mark and one > other)
+}
+
+// The positions of the windows on a frame, from back to front.
+pub fn Recording.stack(self, frame: Int) -> List<Size> {
+  claim every at: Size { result.has(at) == (at < @windows.size) }
+  claim every later in 0..result.size {
+    every earlier in 0..later { @outranks(result[later], result[earlier], frame) }
+  }
+
+  List
+    .filled_by(@windows.size, at => Size(at))
+    .sorted_by(at => (@windows[at].latest_mark(frame), at))
+}
+
+// The later mark so far wins, any mark beats none, and otherwise the list decides.
+pub spec fn Recording.outranks(self, one: Int, other: Int, frame: Int) -> Bool {
+  @windows[one].was_marked_after(@windows[other], frame)
+    or (one > other and not @windows[other].was_marked_after(@windows[one], frame))
+}
+
+spec fn MockWindow.was_marked_after(self, other: MockWindow, frame: Int) -> Bool {
+  any mark in @marks {
+    mark <= frame and (every rival in other.marks { rival < mark or rival > frame })
+  }
+}
+
 pub spec fn MockWindow.occupies(self, frame: Int, pixel: Pixel) -> Bool {
   @span.has(frame) and @outline(@pose_at(frame)).has(pixel)
 }
@@ -173,5 +228,12 @@ pub spec fn Recording.shows(self, field: Field, frame: Int, pixel: Pixel) -> Boo
     and window.span.has(frame)
     and window.viewport(pose).has(pixel)
     and window.value_box(field.row, pose).has(pixel)
-    and not (any front in @windows[field.window + 1..] { front.occupies(frame, pixel) })
+    and not @is_hidden(field.window, frame, pixel)
+}
+
+// A window that's in front of the one at this position has the pixel.
+pub spec fn Recording.is_hidden(self, at: Size, frame: Int, pixel: Pixel) -> Bool {
+  any front in 0..@windows.size {
+    @outranks(front, at, frame) and @windows[front].occupies(frame, pixel)
+  }
 }

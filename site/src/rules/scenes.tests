@@ -32,6 +32,22 @@ pub fn recording_of(take windows: List<MockWindow>) -> Recording {
   Recording { title: "Test", frames: 12, windows }
 }
 
+// Plays a recording from its start, and lifts each window to the top as its mark comes up. Returns
+// the windows' positions, from back to front.
+pub fn played_stack(recording: Recording, frame: Int) -> List<Size> {
+  var stack = List.filled_by(recording.windows.size, at => Size(at))
+  for now in 0..=frame {
+    for at, window in recording.windows {
+      if window.marks.any(mark => mark == now) {
+        stack.retain(other => other != at)
+        stack.push(at)
+      }
+    }
+  }
+
+  stack
+}
+
 pub fn still_mask(box: Rect, span: Span) -> Mask {
   Mask { id: 1, name: "Mask 1", span, path: Track(0, box) }
 }
@@ -41,7 +57,7 @@ pub type Frame = Int where 0 <= it <= 11
 pub type Shift = Int where -40 <= it <= 40
 pub data Move { frame: Frame, x: Shift, y: Shift, extra: Shift }
 pub data Motion { ends: (Frame, Frame)?, moves: [Move; 3] }
-pub data Scene { window: Motion, front: Motion, masks: [Motion; 2] }
+pub data Scene { window: Motion, front: Motion, masks: [Motion; 2], marks: [[Frame?; 2]; 2] }
 
 fn Motion.span(self) -> Span {
   (one, other) = @ends else return frames(0, 11)
@@ -67,7 +83,12 @@ fn Motion.mask(self, id: Int) -> Mask {
 }
 
 pub fn Scene.recording(self) -> Recording {
-  recording_of([@window.window(1, -100, -20), @front.window(2, 40, 30)])
+  var windows: List<MockWindow> = [@window.window(1, -100, -20), @front.window(2, 40, 30)]
+  for at, marks in @marks {
+    for frame in marks.filter_map(mark => mark) { windows[at].bring_to_front(frame) }
+  }
+
+  recording_of(windows)
 }
 
 pub fn Scene.all_masks(self) -> List<Mask> { [@masks[0].mask(1), @masks[1].mask(2)] }

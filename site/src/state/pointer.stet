@@ -21,7 +21,7 @@ pub live gesture: Gesture = @press?.gesture else gesture_at(@hovered)
 
 fn gesture_at(pixel: Pixel) -> Gesture {
   if selection.panel == :recording {
-    window_gesture(editor.recording.windows, playhead.frame, pixel)
+    window_gesture(editor.recording, playhead.frame, pixel)
   } else {
     mask_gesture(editor.masks, selection.mask, playhead.frame, pixel)
   }

@@ -1,5 +1,5 @@
 // One frame of the recording, drawn inside an <svg> whose units are the screen's pixels.
-import ../rules/audit { exposed }
+import ../rules/audit { exposed, outlines_in_front }
 import ../rules/mask { Mask, mask_boxes }
 import ../rules/recording { Field, MockWindow, Recording, Row, screen, text_inset, title_height }
 import ../rules/rect { Rect }
@@ -20,7 +20,7 @@ pub view Box(box: Rect, ...rect) {
 pub view Picture(recording: Recording, masks: [Mask], frame: Int, is_x_ray: Bool) {
   <g class="picture" class.x-ray={is_x_ray}>
     <Wallpaper/>
-    for window in recording.windows {
+    for window in recording.stack(frame).map(at => recording.windows[at]) {
       if window.span.has(frame) {
         <AppWindow window={window} frame={frame} draws_private={is_x_ray}/>
       }
@@ -124,8 +124,8 @@ view FieldPiece(recording: Recording, field: Field, frame: Int, piece: Rect) {
   <g class="piece window look-{window.look.name}">
     <Clipped box={piece}>
       <Value row={window.rows[field.row]} box={recording.field_box(field, frame)}/>
-      for front in recording.windows[field.window + 1..] {
-        if front.span.has(frame) { <Shadow outline={front.outline(front.pose_at(frame))}/> }
+      for i, outline in outlines_in_front(recording, field.window, frame) key i {
+        <Shadow outline={outline}/>
       }
     </Clipped>
   </g>

@@ -176,6 +176,21 @@ test "painting a frame leaves just the pixels of each field that the audit calls
   expect_each_window_painted_as_audited("painted-{sample.name}", sample.project(), frame)
 }
 
+// Three windows whose fields show differently in each order that's tried. Two are marked on one
+// frame.
+fn marked_pile() -> Project {
+  var windows: List<MockWindow> = [labeled("A", 0, 0), labeled("B", 60, 46), labeled("C", 70, 56)]
+  for (at, frame) in [(0, 2), (1, 2), (0, 4), (2, 6)] { windows[at].bring_to_front(frame) }
+  Project(recording_of(windows), [])
+}
+
+test "painting and the audit go by the same marks" {
+  browser_only()
+  set_time_limit(120s)
+  frame = each(2, 4, 6)
+  expect_each_window_painted_as_audited("marked-{frame}", marked_pile(), frame)
+}
+
 test "painting agrees with the audit for each way that a field can be cut off" {
   browser_only()
   set_time_limit(120s)
