@@ -9,6 +9,14 @@ pub fn drawn_box(tab: BrowserTab, selector: Str) -> Text {
 
 pub fn listed_leaks(tab: BrowserTab) -> List<Text> { tab.texts(css(".leaks .summary")) }
 
+// Each leak's field and frames, as the list gives them. This leaves Recording open.
+pub fn leak_ranges(tab: BrowserTab) -> List<Text> {
+  tab.click(role(:tab, "Leaks"))
+  found = tab.texts(css(".leaks .what"))
+  tab.click(role(:tab, "Recording"))
+  found
+}
+
 pub fn verdict(tab: BrowserTab) -> Text { tab.texts(css(".verdict h2, .verdict p")).join(": ") }
 
 pub fn mask_count(tab: BrowserTab) -> Int { tab.count(css("[aria-label^='Lane of']")) }

@@ -14,3 +14,16 @@
 .trim { position: absolute; inset-block: calc(50% - 8px); width: 14px; cursor: ew-resize; }
 .first { border-right: 3px solid var(--mask); translate: -100%; }
 .last { border-left: 3px solid var(--mask); }
+
+/* A mark is an arrow that's taller than a keyframe, so both can be seen on one frame. */
+.mark {
+  position: absolute;
+  inset-block: calc(50% - 11px);
+  width: 14px;
+  min-height: 0;
+  padding: 0;
+  border-radius: 0;
+  background: var(--private);
+  clip-path: polygon(50% 0, 100% 35%, 62% 35%, 62% 100%, 38% 100%, 38% 35%, 0 35%);
+  translate: -50%;
+}

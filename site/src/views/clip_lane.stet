@@ -4,7 +4,7 @@ import ../rules/retime { Marker, Retime }
 import ../rules/span { Frame, Span }
 import ../state/editor
 import ../state/playhead
-import ./lanes { Bar, Diamond, Lane, percent }
+import ./lanes { Bar, Diamond, Lane, middle_of, percent }
 
 const click_wobble = 3.0
 
@@ -15,6 +15,7 @@ pub view ClipLane(
   icon: icons.Drawing,
   span: Span,
   frames: [Frame],
+  marks: [Frame] = [],
   is_selected: Bool,
   on.pick,
   on.retime: Retime,
@@ -75,6 +76,19 @@ pub view ClipLane(
       style.left="{percent(F64(span.last + 1))}%"
       on.pointerdown={grab(:last, span.last, event)}
     ></div>
+    for i, frame in marks key i {
+      <button
+        class="plain mark"
+        tabindex="-1"
+        aria-label="{title}, mark {frame}"
+        data-tip="Comes to the front on frame {frame}"
+        style.left="{middle_of(frame)}%"
+        on.click={
+          on.pick()
+          playhead.seek(frame)
+        }
+      ></button>
+    }
     for i, frame in frames key i {
       <Diamond owner={title} frame={frame} on.pointerdown={grab(:keyframe, frame, event)}/>
     }

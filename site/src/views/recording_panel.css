@@ -9,3 +9,5 @@
 }
 
 .private { display: grid; grid-template-columns: auto 72px 1fr; align-items: center; gap: 8px; }
+
+.mark { display: flex; }

@@ -3,6 +3,7 @@ import icons { Icon }
 import extra/sortable { Sortable }
 import widgets/menus
 import ../rules/recording { MockWindow, Pose, screen }
+import ../rules/span { Frame }
 import ../samples/apps { App }
 import ../state/editor
 import ../state/playhead
@@ -13,7 +14,8 @@ import ./controls { IconButton, Keyframes, NumberField, SpanFields }
 pub view RecordingPanel() {
   <div class="intro">
     <p class="muted">
-      "Drag a window or its scroll bar to set a keyframe. The front one is listed first."
+      "Drag a window or its scroll bar to set a keyframe. "
+      "The front one is listed first, until another is brought to the front."
     </p>
     <menus.Menu>
       view label() { <Icon name={icons.plus}/> "Add window" }
@@ -51,7 +53,7 @@ view WindowButton(window: MockWindow, is_open: Bool) {
   </button>
 }
 
-view WindowDetail(window: MockWindow, frame: Int) {
+view WindowDetail(window: MockWindow, frame: Frame) {
   pose = window.pose_at(frame)
 
   <section class="detail" aria-label={window.title}>
@@ -72,6 +74,7 @@ view WindowDetail(window: MockWindow, frame: Int) {
       frames={window.path.frames()}
       on.toggle={windows.change(it => it.path.toggle(frame, pose))}
     />
+    <Marks marks={window.marks} frame={frame}/>
     <h3>"Private fields"</h3>
     <PrivateFields window={window}/>
   </section>
@@ -102,6 +105,33 @@ view PoseFields(pose: Pose, max_scroll: Int) {
       most={max_scroll}
       on.set={windows.place(Pose { ..pose, scroll: value })}
     />
+  </div>
+}
+
+// The frames on which the window comes to the front, and a button to add the playhead's.
+view Marks(marks: [Frame], frame: Frame) {
+  <div class="keyframes" role="group" aria-label="Marks" tabindex="-1">
+    for i, mark in marks key i {
+      <span class="mark">
+        <button
+          class="small"
+          aria-label="Go to mark {mark}"
+          aria-pressed={mark == frame}
+          on.click={playhead.seek(mark)}
+        >
+          <Icon name={icons.bring_to_front}/>"{mark}"
+        </button>
+        <IconButton
+          class="small"
+          icon={icons.x}
+          label="Remove mark {mark}"
+          on.click={windows.change(it => it.remove_mark(mark))}
+        />
+      </span>
+    }
+    <button class="small ghost" on.click={windows.change(it => it.bring_to_front(frame))}>
+      <Icon name={icons.bring_to_front}/>"Bring to front"
+    </button>
   </div>
 }
 

@@ -135,6 +135,7 @@ view WindowLane(window: MockWindow) {
     icon={icons.app_window}
     span={window.span}
     frames={window.path.frames()}
+    marks={window.marks}
     is_selected={selection.window?.id == window.id}
     on.pick={selection.choose_window(window.id)}
     on.retime={retime(value)}
