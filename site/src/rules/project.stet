@@ -2,10 +2,11 @@
 import json { Json }
 import ./fix { Fix, accept, keeps_cover }
 import ./fix_all { fix_all, is_all_sealed }
+import ./length { Resize }
 import ./mask { Mask, have_own_ids, lie_within, unused_id }
 import ./recording { MockWindow, Recording, have_own_window_ids }
 import ./rect { KeyRect }
-import ./span { Frame }
+import ./span { Frame, Length }
 import ./track { Track }
 
 pub type Project { pub readonly recording: Recording, pub readonly masks: List<Mask> = [] }
@@ -70,6 +71,18 @@ pub fn Project.fix_all(edit self) {
   claim is_all_sealed(@recording, @masks)
 
   fix_all(@recording, edit @masks)
+}
+
+pub fn Project.set_length(edit self, frames: Length) {
+  resize = Resize(@recording.frames, frames)
+  self = Project { recording: resize.recording(@recording), masks: resize.masks(@masks) }
+}
+
+// The names of the windows and masks that a new length would remove.
+pub fn Project.lost_at_length(self, frames: Length) -> List<Text> {
+  resize = Resize(@recording.frames, frames)
+  @recording.windows.filter(window => not resize.keeps(window.span)).map(window => window.title)
+    + @masks.filter(mask => not resize.keeps(mask.span)).map(mask => mask.name)
 }
 
 pub fn Project.window(self, id: Int?) -> MockWindow? {

@@ -81,28 +81,30 @@ pub fn Recording.private_fields(self) -> List<Field> {
 
 pub fn Recording.label(self, field: Field) -> Text { @windows[field.window].rows[field.row].label }
 
+pub fn MockWindow.pose_at(self, frame: Int) -> Pose { pose_on(@path, frame) }
+
 // Unlike masks, windows speed up and slow down, as they do under a real hand. That's why a mask
 // that's right at both ends of a scroll can still leak in the middle.
-pub fn MockWindow.pose_at(self, frame: Int) -> Pose {
+pub fn pose_on(path: Track<Pose>, frame: Int) -> Pose {
   // A window is where its keyframe says, and stands still before the first and after the last.
-  claim every key in @path.keys {
+  claim every key in path.keys {
     if key.frame == frame { result == key.value }
   }
 
-  claim if @path.keys.first() is some(first) and frame < first.frame { result == first.value }
-  claim if @path.keys.last() is some(last) and frame > last.frame { result == last.value }
+  claim if path.keys.first() is some(first) and frame < first.frame { result == first.value }
+  claim if path.keys.last() is some(last) and frame > last.frame { result == last.value }
 
-  claim every i in 1..@path.keys.size {
-    if @path.keys[i - 1].frame < frame < @path.keys[i].frame {
-      is_on_the_way(result, @path.keys[i - 1], @path.keys[i], frame)
+  claim every i in 1..path.keys.size {
+    if path.keys[i - 1].frame < frame < path.keys[i].frame {
+      is_on_the_way(result, path.keys[i - 1], path.keys[i], frame)
     }
   }
 
   claim never panics
   claim terminates
 
-  (before, after) = @path.around(frame)
-  (from, to) = (@path.keys[before], @path.keys[after])
+  (before, after) = path.around(frame)
+  (from, to) = (path.keys[before], path.keys[after])
   if before == after { return from.value }
 
   (step, steps) = (frame - from.frame, to.frame - from.frame)

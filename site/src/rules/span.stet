@@ -1,9 +1,10 @@
 // Frames, and ranges of them. Frames count from 0, as they do in video tools.
 
 pub const frames_a_second = 30
-pub const max_frames = 30 * frames_a_second
+pub const max_frames = 60 * frames_a_second
 
 pub type Frame = Int where 0 <= it < max_frames
+pub type Length = Int where 0 < it <= max_frames
 
 // A range of frames, which includes both of its ends.
 pub data Span { first: Size, last: Size } where first <= last

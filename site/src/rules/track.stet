@@ -64,6 +64,12 @@ pub fn Track.toggle(edit self, frame: Frame, take value: T) {
   if @has_key(frame) { @remove(frame) } else { @set(frame, value) }
 }
 
+// Drops the keyframes after a frame. If that's all of them, the first is moved to that frame.
+pub fn Track.up_to<T: Copy>(self, last: Frame) -> Track<T> {
+  kept = @keys.filter(key => key.frame <= last)
+  if kept.is_empty() { Track(last, @keys[0].value) } else { Track { keys: kept } }
+}
+
 pub spec fn Track.holds(self, key: Keyframe<T>) -> Bool {
   any held in @keys { identical(held, key) }
 }
