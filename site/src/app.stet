@@ -4,6 +4,7 @@ import widgets/toasts
 import widgets/tooltips
 import ./state/keys
 import ./views/header { Header }
+import ./views/length_field
 import ./views/sidebar { Sidebar }
 import ./views/stage { Stage }
 import ./views/timeline { Timeline }
@@ -14,6 +15,11 @@ import ./views/transport { Transport }
 fn leave_field_at_press(area: HTMLElement) {
   area.on_pointerdown(_ => {
     if document.active_element?.as<HTMLInputElement>() is some(field) { field.blur() }
+  }, capture: true)
+
+  // If that brought up a question, the press would never hear its release, so it mustn't begin.
+  area.on_pointerdown(press => {
+    if length_field.is_asking { press.stop_propagation() }
   }, capture: true)
 }
 

@@ -10,8 +10,10 @@ import ../state/playhead
 import ../state/selection
 import ../state/windows
 import ./controls { IconButton, Keyframes, NumberField, SpanFields }
+import ./length_field { LengthField }
 
 pub view RecordingPanel() {
+  <LengthField/>
   <div class="intro">
     <p class="muted">
       "Drag a window or its scroll bar to set a keyframe. "

@@ -39,6 +39,7 @@ pub view Sidebar() {
 view Verdict() {
   fields = editor.verdicts.size
   safe = editor.verdicts.count(verdict => verdict.is_safe())
+  frames = editor.recording.frames
   is_safe = fields > 0 and safe == fields
 
   <div class="verdict" class.safe={is_safe} class.leaking={safe < fields} role="status">
@@ -54,7 +55,8 @@ view Verdict() {
         }
       </h2>
       <p>
-        "{safe} of {fields.with_noun("field", "fields")} safe on all {editor.recording.frames} frames"
+        "{safe} of {fields.with_noun("field", "fields")} safe on "
+        if frames == 1 { "the only frame" } else { "all {frames} frames" }
       </p>
     </div>
   </div>
