@@ -6,6 +6,7 @@ import ./length { Resize }
 import ./mask { Mask, have_own_ids, lie_within, unused_id }
 import ./recording { MockWindow, Recording, have_own_window_ids }
 import ./rect { KeyRect }
+import ./revision { Revision }
 import ./span { Frame, Length }
 import ./track { Track }
 
@@ -100,4 +101,11 @@ pub fn Project.change_window(edit self, id: Int, change: fn(edit MockWindow)) {
   @change_windows(windows => {
     if edit windows.first_where(window => window.id == id) is some(window) { change(edit window) }
   })
+}
+
+pub fn Project.revise_window(edit self, id: Int, revision: Revision) {
+  at = @recording.windows.find_where(window => window.id == id) else return
+  var revised = copy @recording.windows[at]
+  revision.apply(edit revised, @recording.windows)
+  @recording.windows[at] = revised
 }

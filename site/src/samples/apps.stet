@@ -11,6 +11,7 @@ pub table App | title: Str     | look: Look | width: Offset | height: Offset {
   terminal    | "Terminal"     | :terminal  | 500           | 260
   settings    | "Bot settings" | :form      | 430           | 232
   members     | "Members"      | :form      | 440           | 300
+  blank       | "Blank window" | :form      | 400           | 240
 }
 
 pub fn App.window(self, id: Int, span: Span, take path: Track<Pose>) -> MockWindow {
@@ -38,6 +39,7 @@ fn App.rows(self) -> List<Row> {
     :terminal => terminal_rows
     :settings => settings_rows
     :members => members_rows
+    :blank => []
   }
 }
 

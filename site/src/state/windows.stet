@@ -1,6 +1,8 @@
 // Edits to the mock recording itself.
 import extra/sortable
+import widgets/toasts
 import ../rules/recording { MockWindow, Pose }
+import ../rules/revision { Revision }
 import ../rules/track { Track }
 import ../samples/apps { App }
 import ./editor
@@ -16,8 +18,10 @@ pub fn add(app: App) {
     editor.recording.whole(),
     Track(playhead.frame, Pose { x: 160 + cascade, y: 24 + cascade }),
   )
-  if editor.recording.windows.any(other => other.title == window.title) {
-    window.title.add(" {id}")
+  var number = id
+  while editor.recording.windows.any(other => other.title == window.title) {
+    window.title = "{app.title} {number}"
+    number += 1
   }
 
   editor.change(project => project.change_windows(all => all.push(window)))
@@ -41,6 +45,18 @@ pub fn restack(move: sortable.Move<Int>) {
 pub fn change(make_change: fn(edit MockWindow)) {
   id = selection.window?.id else return
   editor.change(project => project.change_window(id, make_change))
+}
+
+// Makes an edit to the selected window, or says why it can't be made.
+pub fn revise(revision: Revision) {
+  id = selection.window?.id else return
+  var revised = copy editor.settled
+  revised.revise_window(id, revision) catch refusal {
+    toasts.show(refusal.reason, kind: :warning)
+    return
+  }
+
+  editor.change(project => project = copy revised)
 }
 
 // Gives the selected window a keyframe at the playhead.

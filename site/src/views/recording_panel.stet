@@ -3,6 +3,7 @@ import icons { Icon }
 import extra/sortable { Sortable }
 import widgets/menus
 import ../rules/recording { MockWindow, Pose, screen }
+import ../rules/revision { least_height, least_width }
 import ../rules/span { Frame }
 import ../samples/apps { App }
 import ../state/editor
@@ -59,15 +60,11 @@ view WindowDetail(window: MockWindow, frame: Frame) {
   pose = window.pose_at(frame)
 
   <section class="detail" aria-label={window.title}>
-    <div class="row">
-      <h3>{window.title}</h3>
-      <IconButton
-        class="end"
-        icon={icons.trash_2}
-        label="Delete window"
-        on.click={windows.delete()}
-      />
+    <div class="fields">
+      <label>"Title" <input value={window.title} on.change={windows.revise(:title(value))}/></label>
+      <IconButton icon={icons.trash_2} label="Delete window" on.click={windows.delete()}/>
     </div>
+    <SizeFields window={window}/>
     <SpanFields span={window.span} on.set={windows.change(it => it.span = value)}/>
     <h3>"On frame {frame}"</h3>
     if not window.span.has(frame) { <p class="warning">"The window is closed on this frame."</p> }
@@ -80,6 +77,25 @@ view WindowDetail(window: MockWindow, frame: Frame) {
     <h3>"Private fields"</h3>
     <PrivateFields window={window}/>
   </section>
+}
+
+view SizeFields(window: MockWindow) {
+  <div class="fields">
+    <NumberField
+      label="Width"
+      number={window.width}
+      least={least_width}
+      most={screen.width()}
+      on.set={windows.revise(:width(value))}
+    />
+    <NumberField
+      label="Height"
+      number={window.height}
+      least={least_height}
+      most={screen.height()}
+      on.set={windows.revise(:height(value))}
+    />
+  </div>
 }
 
 view PoseFields(pose: Pose, max_scroll: Int) {

@@ -1,5 +1,5 @@
 import test_tabs { BrowserTab, css, open_tab, role }
-import ../page { choose, drag, drawn_box, enter, listed_leaks, seek, verdict }
+import ../page { add_window, choose, drag, drawn_box, enter, listed_leaks, seek, verdict }
 
 with test_tabs
 
@@ -55,4 +55,45 @@ test "a window's details fit under the list" {
   tab.click("Edit Help desk")
   expect not tab.overflows_horizontally(role(:tabpanel))
   expect not tab.bounding_box("Edit Help desk").overlaps(tab.bounding_box(css(".detail")))
+}
+
+test "a blank window is given a title and a size, which stops at its limits" {
+  tab = open_tab("/")
+  choose(tab, "Your own recording")
+  add_window(tab, "Blank window")
+  expect verdict(tab).starts_with("No private fields")
+  for (field, entry) in [("Title", " Orders "), ("Width", "159"), ("Height", "541")] {
+    enter(tab, field, entry)
+  }
+
+  expect drawn_box(tab, ".paper") == "184 48 160 540"
+  for (field, entry) in [("Width", "961"), ("Height", "67")] { enter(tab, field, entry) }
+  tab.click("Undo")
+  tab.reload()
+  expect drawn_box(tab, ".paper") == "184 48 960 540"
+  expect tab.texts(css("#screen .title")) == ["Orders"]
+}
+
+test "a title that's empty, too long or taken is refused, with the reason" {
+  tab = open_tab("/")
+  tab.click(role(:tab, "Recording"))
+  tab.click("Edit Help desk")
+  (title, reason) = each(
+    (" \u{3000}", "A title has 1 to 40 characters."),
+    ("x".repeat(41), "A title has 1 to 40 characters."),
+    ("Notice ", "Another window has that title."),
+  )
+  enter(tab, "Title", title)
+  expect tab.is_visible(reason) and tab.value("Title") == "Help desk" and tab.is_disabled("Undo")
+  enter(tab, "Title", "界".repeat(40))
+  expect tab.is_visible("Edit {"界".repeat(40)}")
+}
+
+test "a new window doesn't take a title that another has been given" {
+  tab = open_tab("/")
+  choose(tab, "Your own recording")
+  for _ in 0..2 { add_window(tab, "Notice") }
+  enter(tab, "Title", "Notice 3")
+  add_window(tab, "Notice")
+  expect tab.texts(css(".windows .summary strong")) == ["Notice 4", "Notice 3", "Notice"]
 }
