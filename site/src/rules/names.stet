@@ -24,7 +24,7 @@ pub fn FieldNames.new(recording: Recording) -> FieldNames {
     label = recording.label(field)
     var name = if uses.get(label) == 1 { label } else { "{label} ({place(recording, field)})" }
 
-    // Only saved work that was written by hand gets here, as with two windows of one title.
+    // A label may read like another field's name, and hand-written work may repeat a title.
     while taken.has(name) {
       decreases longest - name.size
 

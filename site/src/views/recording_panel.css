@@ -8,6 +8,4 @@
   background: var(--card);
 }
 
-.private { display: grid; grid-template-columns: auto 72px 1fr; align-items: center; gap: 8px; }
-
 .mark { display: flex; }

@@ -12,6 +12,7 @@ import ../state/selection
 import ../state/windows
 import ./controls { IconButton, Keyframes, NumberField, SpanFields }
 import ./length_field { LengthField }
+import ./rows { Rows }
 
 pub view RecordingPanel() {
   <LengthField/>
@@ -74,8 +75,8 @@ view WindowDetail(window: MockWindow, frame: Frame) {
       on.toggle={windows.change(it => it.path.toggle(frame, pose))}
     />
     <Marks marks={window.marks} frame={frame}/>
-    <h3>"Private fields"</h3>
-    <PrivateFields window={window}/>
+    <h3>"Rows"</h3>
+    <Rows rows={window.rows}/>
   </section>
 }
 
@@ -151,20 +152,4 @@ view Marks(marks: [Frame], frame: Frame) {
       <Icon name={icons.bring_to_front}/>"Bring to front"
     </button>
   </div>
-}
-
-view PrivateFields(window: MockWindow) {
-  for at, row in window.rows key at {
-    if row.value.is_empty() { continue }
-    <label class="private">
-      <input
-        type="checkbox"
-        aria-label="{row.label}: {row.value}"
-        checked={row.is_private}
-        on.change={windows.change(it => it.rows[at].is_private = checked)}
-      />
-      <span>{row.label}</span>
-      <span class="muted">{row.value}</span>
-    </label>
-  }
 }
