@@ -29,11 +29,13 @@
 .title-bar { fill: var(--bar); }
 .dot { fill: var(--title); opacity: 0.3; }
 .thumb { fill: var(--faint); opacity: 0.4; }
-.title { fill: var(--title); font-size: 14px; font-weight: 600; }
-.label { fill: var(--faint); font-size: 14px; }
-.heading { fill: var(--ink); font-size: 17px; font-weight: 700; }
+.caption { overflow: hidden; padding-right: 6px; text-overflow: ellipsis; white-space: nowrap; }
+.title { color: var(--title); font-size: 14px; font-weight: 600; }
+.label { color: var(--faint); font-size: 14px; }
+.heading { color: var(--ink); font-size: 17px; font-weight: 700; }
 .field { fill: var(--well); }
 .value { fill: var(--ink); font: 15px ui-monospace, Menlo, Consolas, monospace; }
+.value text { white-space: pre; }
 
 /* Smoothing would draw a seam between two masks that meet exactly. */
 .mask, .field, .paper, .exposed { shape-rendering: crispEdges; }

@@ -59,19 +59,25 @@ view AppWindow(window: MockWindow, frame: Int, draws_private: Bool) {
       for dot in 1..=3 {
         <circle class="dot" cx={pose.x + 16 * dot} cy={pose.y + 16} r="5"/>
       }
-      <text class="title" x={pose.x + 68} y={pose.y + 21}>{window.title}</text>
+      <Caption
+        class="title"
+        box={Rect { ..outline, left: pose.x + 68, bottom: pose.y + title_height }}
+      >
+        {window.title}
+      </Caption>
     </Clipped>
     <Clipped box={window.viewport(pose)}>
       for i, row in window.rows key i {
         box = window.value_box(i, pose)
-        <text
+        if box.bottom <= outline.top or box.top >= outline.bottom { continue }
+        right = if row.value.is_empty() { outline.right } else { box.left }
+        <Caption
           class="label"
           class.heading={row.value.is_empty()}
-          x={pose.x + 16}
-          y={box.top + baseline}
+          box={Rect { ..box, left: pose.x + 16, right }}
         >
           {row.label}
-        </text>
+        </Caption>
         if draws_private or not row.is_private { <Value row={row} box={box}/> }
       }
       if window.max_scroll() > 0 {
@@ -89,16 +95,24 @@ view Shadow(outline: Rect) {
   <Box class="shadow" box={outline.padded(2).moved(0, 3)}/>
 }
 
-view Clipped(box: Rect, children: view()) {
+view Clipped(box: Rect, children: view(), ...svg) {
   <svg
     x={box.left}
     y={box.top}
     width={box.width()}
     height={box.height()}
     viewBox="{box.left} {box.top} {box.width()} {box.height()}"
+    ...
   >
     children()
   </svg>
+}
+
+// A line of text that's cut short at the edge of its box. Only HTML can do that in any font.
+view Caption(box: Rect, children: view(), ...div) {
+  <foreignObject x={box.left} y={box.top} width={max(box.width(), 0)} height={box.height()}>
+    <div class="caption" style.line-height="{box.height()}px" ...>children()</div>
+  </foreignObject>
 }
 
 view Value(row: Row, box: Rect) {
@@ -106,15 +120,17 @@ view Value(row: Row, box: Rect) {
 
   <Box class={if row.is_private { "field private" } else { "field" }} box={box}/>
 
-  // A set length keeps the letters inside the box that's checked, whatever the font.
-  <text
-    class="value"
-    x={box.left + text_inset}
-    y={box.top + baseline}
-    textLength={box.width() - 2 * text_inset}
-  >
-    {row.value}
-  </text>
+  // Wide letters are squeezed to fit the box that's checked, and tall ones are cut off by it.
+  <Clipped class="value" box={box}>
+    <text
+      x={box.left + text_inset}
+      y={box.top + baseline}
+      textLength={box.width() - 2 * text_inset}
+      lengthAdjust="spacingAndGlyphs"
+    >
+      {row.value}
+    </text>
+  </Clipped>
 }
 
 // A piece of a private field, in the shade of the windows that are in front of it.
@@ -131,15 +147,13 @@ view FieldPiece(recording: Recording, field: Field, frame: Int, piece: Rect) {
   </g>
 }
 
+// It stays in sight however many rows there are, and when they've been scrolled past their end.
 view ScrollThumb(viewport: Rect, scroll: Int, most: Int) {
   height = viewport.height()
-  top = viewport.top + scroll * height / (height + most)
+  length = max(height * height / (height + most), 6)
+  top = viewport.top + min(scroll * height / (height + most), height - length)
 
-  <Box
-    class="thumb"
-    rx="3"
-    box={Rect(viewport.right - 10, top, 6, height * height / (height + most))}
-  />
+  <Box class="thumb" rx="3" box={Rect(viewport.right - 10, top, 6, length)}/>
 }
 
 // The ring makes a sliver of one pixel easy to spot.

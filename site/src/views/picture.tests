@@ -258,6 +258,61 @@ test "the samples show just their leaks, and nothing after Fix all" {
   expect_readable("", "{sample.name}-fixed", project, frame, [full_size])
 }
 
+// One window, with a row for each value.
+fn form_of(label: Str, values: [Text]) -> Project {
+  rows = values.map(value => Row { label, value })
+  window = MockWindow { ..window_at(0, 0), title: label, width: 300, height: 540, rows }
+  Project(recording_of([window]), [])
+}
+
+// Where two projects look different on their first frame.
+fn differences_between(name: Str, one: Project, other: Project) -> List<Pixel> {
+  stages = photograph(name, one, 0, [full_size])
+  expect photograph("{name}-other", other, 0, [full_size]) == stages
+  Screenshots.differences("{name}-0", "{name}-other-0", stages[0])
+}
+
+test "a value's letters stay inside its box, in any script" {
+  browser_only()
+  set_time_limit(120s)
+  values: List<Text> = [
+    "界",
+    "山田太郎",
+    "🔑",
+    "🔑🏠🔑🏠",
+    "﷽",
+    "⸻",
+    "مرحبا بالعالم",
+    "\u{202e}שלום abc",
+    "a{"\u{30d}".repeat(6)}{"\u{329}".repeat(6)}",
+    "a     b",
+  ]
+  (project, plain) =
+    (form_of("", values), form_of("", values.map(it => "-".repeat(it.char_count()))))
+  var telling = differences_between("scripts", project, plain)
+  for row in 0..values.size {
+    box = project.recording.field_box(Field { window: 0, row }, 0)
+    expect telling.any(pixel => box.has(pixel))
+    telling.retain(pixel => not box.has(pixel))
+  }
+
+  expect telling.is_empty()
+}
+
+test "a long title or label is cut short of the window's edge, and of its value" {
+  browser_only()
+  set_time_limit(120s)
+  values: List<Text> = ["1", ""]
+  long = form_of("W".repeat(40), values)
+  var telling = differences_between("long", long, form_of("", values))
+  for room in [Rect(68, 0, 226, 32), Rect(16, 44, 90, 24), Rect(16, 80, 278, 24)] {
+    expect telling.any(pixel => room.has(pixel))
+    telling.retain(pixel => not room.has(pixel))
+  }
+
+  expect telling.is_empty()
+}
+
 // A terminal that's scrolled until its title bar cuts through the old key, with a mask on each key.
 fn scrolled_terminal(first_mask_top: Int) -> Project {
   var project = Sample.blank.project()
