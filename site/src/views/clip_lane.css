@@ -19,11 +19,11 @@
 .mark {
   position: absolute;
   inset-block: calc(50% - 11px);
-  width: 14px;
+  width: 18px;
   min-height: 0;
   padding: 0;
   border-radius: 0;
   background: var(--private);
-  clip-path: polygon(50% 0, 100% 35%, 62% 35%, 62% 100%, 38% 100%, 38% 35%, 0 35%);
+  clip-path: polygon(50% 0, 100% 35%, 60% 35%, 60% 100%, 40% 100%, 40% 35%, 0 35%);
   translate: -50%;
 }

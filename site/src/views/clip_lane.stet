@@ -66,16 +66,6 @@ pub view ClipLane(
       <button class="plain pick" aria-label="Select {title}" on.click={on.pick()}>{title}</button>
     }
     <Bar class="clip" span={span}/>
-    <div
-      class="trim first"
-      style.left="{percent(F64(span.first))}%"
-      on.pointerdown={grab(:first, span.first, event)}
-    ></div>
-    <div
-      class="trim last"
-      style.left="{percent(F64(span.last + 1))}%"
-      on.pointerdown={grab(:last, span.last, event)}
-    ></div>
     for i, frame in marks key i {
       <button
         class="plain mark"
@@ -89,6 +79,16 @@ pub view ClipLane(
         }
       ></button>
     }
+    <div
+      class="trim first"
+      style.left="{percent(F64(span.first))}%"
+      on.pointerdown={grab(:first, span.first, event)}
+    ></div>
+    <div
+      class="trim last"
+      style.left="{percent(F64(span.last + 1))}%"
+      on.pointerdown={grab(:last, span.last, event)}
+    ></div>
     for i, frame in frames key i {
       <Diamond owner={title} frame={frame} on.pointerdown={grab(:keyframe, frame, event)}/>
     }
