@@ -60,6 +60,27 @@ pub fn judge(recording: Recording, masks: [Mask], field: Field) -> Verdict {
   Verdict { field, leaks: runs(flags) }
 }
 
+// The first run of leaking frames from this one on, without looking any further.
+pub fn next_leak(recording: Recording, masks: [Mask], field: Field, from: Size) -> Span? {
+  claim every frame in from..(result?.first else recording.frames) {
+    not is_leaking(recording, masks, field, frame)
+  }
+
+  claim if result is some(span) {
+    from <= span.first
+      and span.last < recording.frames
+      and Leak { field, span }.is_open(recording, masks)
+  }
+
+  var first = from
+  while first < recording.frames and not leaks_on(recording, masks, field, first) { first += 1 }
+  if first >= recording.frames { return none }
+
+  var last = first
+  while last + 1 < recording.frames and leaks_on(recording, masks, field, last + 1) { last += 1 }
+  Span { first, last }
+}
+
 fn leaks_on(recording: Recording, masks: [Mask], field: Field, frame: Int) -> Bool {
   claim result == is_leaking(recording, masks, field, frame)
 

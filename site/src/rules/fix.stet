@@ -109,6 +109,14 @@ pub fn Fix.cost(self, masks: [Mask]) -> Int {
   var pixels = 0
   for frame in @mask.span.first..=@mask.span.last {
     box = @mask.box_at(frame).overlap(screen)
+
+    // On most of its frames, a stretched mask is as it was.
+    if @replaces is some(at)
+        and masks[at].span.has(frame)
+        and masks[at].box_at(frame).encloses(box) {
+      continue
+    }
+
     pixels = max(pixels, region.area(region.without(box, mask_boxes(masks, frame))))
   }
 

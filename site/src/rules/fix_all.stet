@@ -1,5 +1,5 @@
 // Closes every leak at once.
-import ./audit { Leak, is_leaking, judge }
+import ./audit { Leak, is_leaking, next_leak }
 import ./fix { accept, keeps_cover }
 import ./mask { Mask, have_own_ids, lie_within }
 import ./propose { propose }
@@ -23,17 +23,14 @@ fn fix_field(recording: Recording, edit masks: List<Mask>, field: Field) {
   claim if have_own_ids(old masks) { have_own_ids(masks) }
   claim is_sealed(recording, masks, field, recording.whole())
 
-  // A stretched mask may close some of the next leak too, so the field is judged afresh each time.
-  spec var sealed_up_to = 0
-  loop {
+  // A stretched mask may close some of the next leak too, so each is looked for afresh.
+  var sealed_up_to: Size = 0
+  while next_leak(recording, masks, field, sealed_up_to) is some(span) {
     invariant every frame in 0..sealed_up_to { not is_leaking(recording, masks, field, frame) }
     decreases recording.frames - sealed_up_to
 
-    leaks = judge(recording, masks, field).leaks
-    span = leaks.first() else return
     fix_leak(recording, edit masks, Leak { field, span })
-    if leaks.size == 1 { return }
-    spec sealed_up_to = span.last + 1
+    sealed_up_to = span.last + 1
   }
 }
 

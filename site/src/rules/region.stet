@@ -16,7 +16,10 @@ pub fn without(whole: Rect, holes: [Rect]) -> List<Rect> {
 
   if whole.is_empty() { return [] }
   var pieces: List<Rect> = [whole]
-  for hole in holes { pieces = cut_each(pieces, hole) }
+  for hole in holes {
+    if not whole.overlap(hole).is_empty() { pieces = cut_each(pieces, hole) }
+  }
+
   pieces
 }
 

@@ -6,7 +6,7 @@ pub data Keyframe<T> { frame: Frame, value: T }
 
 pub type Track<T> { pub readonly keys: List<Keyframe<T>> }
   claim @keys.size > 0
-  // allow(slow-guard): A recording has some hundreds of frames, with one keyframe each at most.
+  // allow(slow-guard): A recording has up to 1,800 frames, with one keyframe each at most.
   claim every later in 0..@keys.size {
     every earlier in 0..later { @keys[earlier].frame < @keys[later].frame }
   }
@@ -33,7 +33,9 @@ pub fn Track.around(self, frame: Int) -> (Size, Size) {
   claim never panics
   claim terminates
 
-  before = @keys.find_last_where(key => key.frame <= frame) else return (0, 0)
+  passed = @keys.partition_point(key => key.frame <= frame)
+  if passed == 0 { return (0, 0) }
+  before = passed - 1
   is_still = @keys[before].frame == frame or before + 1 == @keys.size
   (before, if is_still { before } else { before + 1 })
 }

@@ -1,0 +1,77 @@
+#!/usr/bin/env python3
+"""Times Fix all in the built page, on a minute of six busy windows with twenty private fields."""
+import json
+import random
+import tempfile
+
+from chromium import browser_that_crashes, serve_site
+
+WHOLE = {"first": 0, "last": 1799}
+VERDICT = """document.querySelector(".verdict p")?.textContent"""
+
+# The milliseconds from the press until the page has been drawn again.
+FIX_ALL = """(async () => {
+    const start = performance.now();
+    [...document.querySelectorAll("button")].find(it => it.textContent == "Fix all").click();
+    while (!document.querySelector(".verdict.safe")) await new Promise(requestAnimationFrame);
+    await new Promise(done => requestAnimationFrame(() => setTimeout(done)));
+    return performance.now() - start;
+})()"""
+
+
+def busy_window(rng, id, private_rows):
+    rows = [
+        {"label": f"Row {at}", "value": "x" * rng.randint(10, 24), "is_private": at in private_rows}
+        for at in range(14)
+    ]
+    keys = [
+        {
+            "frame": frame,
+            "value": {"x": rng.randint(0, 560), "y": rng.randint(0, 240), "scroll": rng.randint(0, 150)},
+        }
+        for frame in sorted(rng.sample(range(1800), 6))
+    ]
+    return {
+        "id": id, "title": f"Window {id}", "look": "form", "width": 400, "height": 300,
+        "rows": rows, "span": WHOLE, "path": {"keys": keys},
+        "marks": sorted(rng.sample(range(1800), 4)),
+    }
+
+
+def hasty_mask(window, row):
+    """It's right on the window's keyframes, and leaks twice between each two."""
+    keys = []
+    for key in window["path"]["keys"]:
+        pose = key["value"]
+        left, top = pose["x"] + 108, pose["y"] + 40 + 36 * row - pose["scroll"]
+        box = {"left": left, "top": top, "right": left + 236, "bottom": top + 32}
+        keys.append({"frame": key["frame"], "value": box})
+    return {"id": window["id"] * 100 + row, "name": "Mask", "span": WHOLE, "path": {"keys": keys}}
+
+
+def saved_work(seed, has_masks):
+    rng = random.Random(seed)
+    private = [[1, 3, 5, 7]] * 2 + [[1, 3, 5]] * 4
+    windows = [busy_window(rng, at + 1, rows) for at, rows in enumerate(private)]
+    masks = [hasty_mask(window, row) for window, rows in zip(windows, private) for row in rows]
+    recording = {"title": "A long one", "frames": 1800, "windows": windows}
+    project = {"recording": recording, "masks": masks if has_masks else []}
+    return json.dumps({"edited": [["refund", project]]})
+
+
+def time_fix_all(address, work):
+    with tempfile.TemporaryDirectory(ignore_cleanup_errors=True) as profile:
+        with browser_that_crashes(profile, address) as tab:
+            tab.expect(VERDICT, "1 of 5 fields safe on all 300 frames")
+            tab.run(f"localStorage.setItem('work', {json.dumps(work)}); location.reload()")
+            tab.expect(f"{VERDICT}.endsWith('of 20 fields safe on all 1800 frames')", True)
+            took = tab.run(FIX_ALL)
+            tab.expect(VERDICT, "20 of 20 fields safe on all 1800 frames")
+            return took / 1000
+
+
+address = serve_site()
+for seed, has_masks in enumerate([False, True]):
+    seconds = time_fix_all(address, saved_work(seed, has_masks))
+    print(f"Fix all took {seconds:.2f} s, {'with' if has_masks else 'without'} masks to stretch")
+    assert seconds < 5
