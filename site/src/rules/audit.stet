@@ -111,6 +111,7 @@ pub fn exposed(recording: Recording, masks: [Mask], field: Field, frame: Int) ->
 
 // The open windows that are in front of the one at this position.
 pub fn outlines_in_front(recording: Recording, at: Size, frame: Int) -> List<Rect> {
+  require at < recording.windows.size
   claim every pixel: Pixel {
     region.has(result, pixel) == recording.is_hidden(at, frame, pixel)
   }

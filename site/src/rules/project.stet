@@ -2,11 +2,13 @@
 import json { Json }
 import ./fix { Fix, accept, keeps_cover }
 import ./fix_all { fix_all, is_all_sealed }
-import ./length { Resize }
+import ./length {
+  Resize, are_same_leaks, are_same_masks, are_same_windows, ends_within, the_same_fields_leak,
+}
 import ./mask { Mask, have_own_ids, lie_within, unused_id }
 import ./recording { MockWindow, Recording, have_own_window_ids }
 import ./rect { KeyRect }
-import ./revision { Revision }
+import ./revision { Revision, moves_alike }
 import ./span { Frame, Length }
 import ./track { Track }
 
@@ -75,8 +77,26 @@ pub fn Project.fix_all(edit self) {
 }
 
 pub fn Project.set_length(edit self, frames: Length) {
+  claim @recording.frames == frames
+  claim every window in @recording.windows { ends_within(window, frames) }
+
+  // A frame that's kept is as it was, and a new one is as the last one was.
+  claim every now in 0..frames {
+    then = min(now, old @recording.frames - 1)
+    are_same_windows(@recording, now, old @recording, then)
+      and are_same_masks(@masks, now, old @masks, then)
+      and are_same_leaks(@recording, @masks, now, old @recording, old @masks, then)
+  }
+
   resize = Resize(@recording.frames, frames)
-  self = Project { recording: resize.recording(@recording), masks: resize.masks(@masks) }
+  (recording, masks) = (resize.recording(@recording), resize.masks(@masks))
+  prove every now in 0..frames {
+    are_same_leaks(recording, masks, now, @recording, @masks, min(now, resize.last_kept))
+  } by {
+    the_same_fields_leak(recording, masks, now, @recording, @masks, min(now, resize.last_kept))
+  }
+
+  self = Project { recording, masks }
 }
 
 // The names of the windows and masks that a new length would remove.
@@ -104,6 +124,21 @@ pub fn Project.change_window(edit self, id: Int, change: fn(edit MockWindow)) {
 }
 
 pub fn Project.revise_window(edit self, id: Int, revision: Revision) {
+  claim if fails { identical(self, old self) }
+  claim identical(@masks, old @masks) and @recording.frames == old @recording.frames
+  claim @recording.windows.size == old @recording.windows.size
+  claim every at, window in old @recording.windows {
+    if window.id == id {
+      moves_alike(@recording.windows[at], window)
+    } else {
+      identical(@recording.windows[at], window)
+    }
+  }
+
+  claim if old @recording.windows.all_distinct(window => window.title) {
+    @recording.windows.all_distinct(window => window.title)
+  }
+
   at = @recording.windows.find_where(window => window.id == id) else return
   var revised = copy @recording.windows[at]
   revision.apply(edit revised, @recording.windows)

@@ -36,6 +36,15 @@ pub table Refusal | reason: Str {
 
 // `all` is the recording's windows, including this one.
 pub fn Revision.apply(self, edit window: MockWindow, all: [MockWindow]) {
+  claim moves_alike(window, old window)
+  claim if is_within_limits(old window) { is_within_limits(window) }
+  claim window.title == old window.title
+    or all.all(other => other.id == window.id or other.title != window.title)
+
+  // A field never loses its tick unnoticed. Only unticking or deleting it leaves one fewer.
+  claim self is :privacy(_, false) | :delete_row(_)
+    or window.rows.count(row => row.is_private) >= old window.rows.count(row => row.is_private)
+
   match self {
     :title(typed) => {
       title = name_from(typed) else fail Refusal.bad_title
@@ -74,4 +83,24 @@ pub fn Revision.apply(self, edit window: MockWindow, all: [MockWindow]) {
 fn name_from(typed: Str) -> Text? {
   name = unicode.trim(typed)
   if 1 <= name.char_count() <= longest_name { name } else { none }
+}
+
+pub spec fn moves_alike(one: MockWindow, other: MockWindow) -> Bool {
+  one.id == other.id
+    and one.span == other.span
+    and identical(one.path, other.path)
+    and one.marks == other.marks
+}
+
+// The limits are README.md's, so that they don't follow the constants above.
+spec fn is_within_limits(window: MockWindow) -> Bool {
+  1 <= window.title.char_count() <= 40
+    and 160 <= window.width <= 960
+    and 68 <= window.height <= 540
+    and window.rows.size <= 60
+    and (every row in window.rows {
+      1 <= row.label.char_count() <= 40
+        and row.value.char_count() <= 80
+        and not (row.is_private and row.value.is_empty())
+    })
 }
