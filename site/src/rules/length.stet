@@ -203,19 +203,6 @@ pub proof fn the_same_fields_leak(
   } by {
     is_hidden_alike(after, at, now, before, was, then, pixel)
   }
-
-  prove every field: Field {
-    every was: Field {
-      every pixel: Pixel {
-        if after.is_private(field)
-            and before.is_private(was)
-            and field.row == was.row
-            and after.windows[field.window].id == before.windows[was.window].id {
-          after.shows(field, now, pixel) == before.shows(was, then, pixel)
-        }
-      }
-    }
-  }
 }
 
 proof fn is_hidden_alike(
@@ -232,7 +219,6 @@ proof fn is_hidden_alike(
   require after.windows[at].id == before.windows[was].id
   claim after.is_hidden(at, now, pixel) == before.is_hidden(was, then, pixel)
 
-  prove is_same_window(after.windows[at], now, before.windows[was], then)
   prove every front in 0..after.windows.size {
     every old_front in 0..before.windows.size {
       if is_same_window(after.windows[front], now, before.windows[old_front], then) {
