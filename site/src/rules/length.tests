@@ -40,6 +40,12 @@ test "kept frames stay as they were, and new ones repeat the last" (scene: Scene
     expect after.recording.frames == length
     expect_same_frames(before, after)
     expect_same_frames(after, resized(after, 16))
+    for mask in after.masks {
+      expect before.masks[mask.id - 1].path.keys.all(
+        key => key.frame >= length or mask.path.keys.has(key)
+      )
+    }
+
     gone = 4 - after.masks.size - after.recording.windows.size
     expect before.lost_at_length(length).size == gone
   }

@@ -68,7 +68,18 @@ test "a tab that slept through another's edit doesn't erase it" {
   expect mask_count(tab) == 6
 }
 
-type Edit = fix_all | add | delete | rename | draw | undo | redo | start_over | add_window
+type Edit =
+  | fix_all
+  | add
+  | delete
+  | rename
+  | draw
+  | undo
+  | redo
+  | start_over
+  | add_window
+  | lengthen
+  | add_row
 
 fn make(tab: BrowserTab, kind: Edit) {
   match kind {
@@ -90,6 +101,12 @@ fn make(tab: BrowserTab, kind: Edit) {
       tab.click(role(:tab, "Recording"))
       tab.click("Add window")
       tab.click(role(:menuitem, "Terminal"))
+      tab.click(role(:tab, "Masks"))
+    }
+    :lengthen | :add_row => {
+      tab.click(role(:tab, "Recording"))
+      tab.click("Edit Notice")
+      if kind == :lengthen { enter(tab, "Length", "400") } else { tab.click("Add row") }
       tab.click(role(:tab, "Masks"))
     }
   }

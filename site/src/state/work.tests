@@ -68,3 +68,9 @@ test "what the first release saved is still read beside a damaged entry" {
   expect work?.edited == read_work(first_release_work)?.edited
   expect work?.edited.size == 1
 }
+
+test "work that was saved before windows had marks opens unchanged" {
+  before = entry(:spammer).replace(`,"marks":[]`, "")
+  expect before != entry(:spammer) and not before.contains("marks")
+  expect read_between(before)?.edited.get(:spammer) == edited(:spammer)
+}
