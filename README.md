@@ -9,7 +9,7 @@ been tried only in Chromium.
 
     stet run --watch      # serves the page, and prints its address
     stet test             # runs the tests
-    stet test --scripts   # also compares screenshots and kills a browser, which needs Python 3
+    stet test --scripts   # also compares screenshots, times Fix all and kills a browser, by Python 3
     stet prove            # proves the claims
 
 ## Using it
@@ -18,8 +18,10 @@ been tried only in Chromium.
   either stretches a nearby mask or follows the field with a new one. Or press *Fix all*.
 - **Masks** are drawn by dragging on the picture. Move or resize one on another frame to set a
   keyframe. Drag its ends and keyframes along the timeline, or type exact numbers.
-- **Recording** edits the mock recording. Add, move, scroll and restack its windows, and tick the
-  fields that are private. The menu at the top has three samples and an empty desktop.
+- **Recording** edits the mock recording. Set its length, and add, move, scroll and restack its
+  windows. Select one to edit its title, size and rows, to tick the fields that are private, or to
+  bring it to the front from the playhead on. The menu at the top has three samples and an empty
+  desktop.
 - **X-ray** sees through the masks, and **As posted** shows what a viewer would see.
 - **Export** writes the masks with their frame ranges, as JSON, CSV or an FFmpeg filter.
 
@@ -89,8 +91,17 @@ The brief leaves these open, and they were decided so:
 - Windows ease between keyframes. Masks move at a steady speed, with their edges rounded outward.
 - A mask that you draw lasts for the whole recording until you trim it. A mask's box has at least
   one pixel, though it may be off the screen. Its frames and keyframes lie within the recording.
-- Saved work that was written by hand may give two fields the same label, window title and row. The
-  later one then gets its window's place from the back as well: "Phone (Live chat) #2".
+- Two fields may still come out with one name, if a label reads like another's name, or saved work
+  that was written by hand repeats a title. The later one then gets its window's place from the end
+  of the list as well: "Phone (Live chat) #2".
+- A cut in the middle of a move may add a keyframe on most frames of that move, since nothing fewer
+  is sure to keep each pixel. Only the frames on which a window or mask is on count as its own. If
+  all its keyframes are past the end, the first moves to the last frame.
+- A window has at most one mark on a frame, and can be marked while it's closed.
+- Spaces round a title, label or value are dropped. A character is a Unicode code point, and takes 9
+  pixels of a value's box, so wide letters are squeezed. Titles that differ only in case are two
+  titles. A new window whose title is taken gets a number. A heading that's given a value isn't
+  private until it's ticked.
 - An export with leaks is allowed, with a warning. It never includes a field's value.
 - Each recording's edits are saved in the browser, and each tab has its own recording open. Undo is
   forgotten on a reload, on opening another recording, and when another tab changes this one. If a
@@ -103,7 +114,18 @@ These are claims in site/src/rules and state/work.stet. They hold for every reco
 masks, in each call that returns. Most of that code isn't proved free of panics.
 
 - **Safe means covered.** Every private field gets one verdict, and one that's called safe has each
-  of its visible pixels under a mask on each frame (audit.stet).
+  of its visible pixels under a mask on each frame (audit.stet). What's visible goes by that frame's
+  order of windows, which is the one that the marks and the list give (recording.stet).
+- **A new length alters no kept frame.** The same windows and masks are on, in the same places and
+  with the same marks so far, and the same fields leak. Each new frame is the same as the old last
+  one, and no range, keyframe or mark is left past the end (project.stet). A path gains keyframes
+  only if one of its frames would change without them (length.stet). That the search for those ends,
+  and which names the question gives, are only tested.
+- **Editing a window's title, size or rows moves nothing.** No mask, range, keyframe, mark or other
+  window changes, a refusal changes nothing at all, and titles that were apart stay so
+  (project.stet). A window that's within the limits stays so, with no private heading, and only
+  unticking or deleting leaves it fewer private fields (revision.stet). That each edit does what was
+  asked, and that the right ones are refused, are only tested.
 - **The list of leaks is exact.** A field is listed for a frame just when it's private and a pixel
   of it shows. No leak is repeated or split, and they're in the order that they begin (audit.stet).
 - **Each private field has its own name.** Every one gets a name, and no two get the same
@@ -149,6 +171,12 @@ masks, in each call that returns. Most of that code isn't proved free of panics.
   of a private field that the audit calls exposed. test/picture.sh takes screenshots of a frame with
   two sets of private values, which have to differ in each leak and nowhere else. It tries each way
   that a field can be cut off at nine sizes, and a frame of each sample at full size.
+- That the picture and clicks on it go by each frame's order. test/picture.sh also draws frames with
+  nothing private, in which the audit has no part, and erases some fields. The pixels that change
+  have to be just those that the audit calls exposed, with and without marks.
+- That a long title or label is cut short, and a value's letters stay in its box, by screenshots.
+- That *Fix all* takes under five seconds on 1,800 frames with six busy windows and twenty private
+  fields. test/long_recording.py times it, at about a second.
 - That a fix adds few keyframes, that proposals are ranked well, and that *Fix all* adds no more
   than accepting each best proposal in turn would. No claim stops *Fix all* from hiding too much.
 - The pixel counts.
