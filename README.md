@@ -171,7 +171,7 @@ masks, in each call that returns. Most of that code isn't proved free of panics.
   of a private field that the audit calls exposed. test/picture.sh takes screenshots of a frame with
   two sets of private values, which have to differ in each leak and nowhere else. It tries each way
   that a field can be cut off at nine sizes, and a frame of each sample at full size.
-- That the picture and clicks on it go by each frame's order. test/picture.sh also draws frames with
+- That the picture and clicks on it go by each frame's order. test/painting.sh draws frames with
   nothing private, in which the audit has no part, and erases some fields. The pixels that change
   have to be just those that the audit calls exposed, with and without marks.
 - That a long title or label is cut short, and a value's letters stay in its box, by screenshots.
