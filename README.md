@@ -42,6 +42,10 @@ Press `?` for the keyboard shortcuts.
    Damage that can't be traced to a recording warns on each one that has no saved work.
 7. Changing the length never alters a frame that's kept. Every window and mask is where it was, to
    the pixel, and the same fields leak.
+8. Choosing a video size changes only the export. The recording and its masks stay as they were, and
+   Undo gains no step.
+9. At any size, the three formats give the same boxes on the same frames. At 960 by 540, nothing is
+   scaled, and each file is what it was before a size could be chosen.
 
 The owner has settled these:
 
@@ -70,8 +74,14 @@ The owner has settled these:
   row, counting from 1 with headings included: "Posts (Members, row 3)". That name is in the list of
   leaks, the timeline, the JSON's leaks and the names of new patch masks, and is never cut off. A
   mask keeps the name that it has.
+- An export is for a video 320 to 3,840 pixels wide and 180 to 2,160 high. The size starts at 960 by
+  540, and the tab keeps it, for every format and recording, until it's reloaded.
+- The screen stands for the whole video, so across and down are scaled separately. Every box and
+  keyframe is scaled, on the screen or off it, to whole numbers, with each edge less than a pixel
+  from its exact place. The frame rate, the frame ranges and the names don't change.
 - For each format, the export dialog gives the video's size and frame rate. While any leak is left,
-  the file is masks-leaking.json, .csv or .txt, and otherwise it's masks.json, .csv or .txt.
+  the file is masks-leaking.json, .csv or .txt, and otherwise it's masks.json, .csv or .txt. At any
+  size but 960 by 540, the name ends with the size: masks-leaking-1920x1080.csv.
 - A stretched mask has no limit on its size but the one below, since its outline is shown before
   it's accepted.
 - A mask's name goes into the CSV as it is, even if it begins with `=`. The names are the
@@ -102,6 +112,8 @@ The brief leaves these open, and they were decided so:
   pixels of a value's box, so wide letters are squeezed. Titles that differ only in case are two
   titles. A new window whose title is taken gets a number. A heading that's given a value isn't
   private until it's ticked.
+- A scaled box's edges are rounded outward, so it hides all that its mask hid, and never shrinks to
+  nothing. Rows that come out with the same box on a small video aren't merged.
 - An export with leaks is allowed, with a warning. It never includes a field's value.
 - Each recording's edits are saved in the browser, and each tab has its own recording open. Undo is
   forgotten on a reload, on opening another recording, and when another tab changes this one. If a
