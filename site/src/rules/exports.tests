@@ -1,4 +1,7 @@
+import codec
 import csv
+import sha256
+import ../samples/samples { Sample }
 import ./mask { mask_boxes }
 import ./scenes { Scene, frames, pin_box, recording_of, still_mask, window_at }
 
@@ -77,4 +80,14 @@ test "no export depends on a private value's letters" {
   var other = example()
   other.change_window(1, window => window.rows[0].value = "WXYZ")
   for format in Format.all { expect format.write(other) == format.write(example()) }
+}
+
+// The digests are of the files as they were before a size could be chosen.
+test "at 960 by 540, each file is byte for byte what it was" {
+  project = Sample.refund.project()
+  expect Format.all.map(format => codec.hex(sha256.sha256(format.write(project)))) == [
+    "12231b28ac1f47b5c52f432d928a81d4a85d61324ca1515a144421a104a92777",
+    "6c6d61dfc518530d91ea78d7526f2e1098e8fb46300565f7a6c82d1f753ce62a",
+    "56c8f43efe2ca3416d457ebc6cdb95a6f9293ba5312037fe2c48ed811fa1f90d",
+  ]
 }
