@@ -5,9 +5,9 @@ import ./holds { holds }
 import ./mask { Mask }
 import ./names { FieldNames }
 import ./project { Project }
-import ./recording { screen }
 import ./rect { KeyRect, Pixel, Rect }
 import ./span { Span, frames_a_second }
+import ./video { Video, unscaled }
 
 pub table Format | title: Str | extension: Str | summary: Str {
   json           | "JSON"     | "json"         | "Each mask's frames, keyframes and exact boxes, and any leaks that are left."
@@ -15,27 +15,31 @@ pub table Format | title: Str | extension: Str | summary: Str {
   ffmpeg         | "FFmpeg"   | "txt"          | "A video filter that draws each box in black on its frames."
 }
 
-// A CSV or a filter has nowhere but its name to say that it leaks.
-pub fn Format.file_name(self, leaks: [Leak]) -> Text {
-  if leaks.is_empty() { "masks.{@extension}" } else { "masks-leaking.{@extension}" }
+// A CSV or a filter has nowhere but its name to say that it leaks, or what size it's for.
+pub fn Format.file_name(self, leaks: [Leak], video: Video) -> Text {
+  warning = if leaks.is_empty() { "" } else { "-leaking" }
+  size = if video == unscaled { "" } else { "-{video.width}x{video.height}" }
+  "masks{warning}{size}.{@extension}"
 }
 
-pub fn Format.write(self, project: Project) -> Text {
+pub fn Format.write(self, project: Project, video: Video) -> Text {
   // Each file has every mask, and nothing else that would be drawn.
   claim match self {
-    :json => any written: Report { json.means(result, written) and written.describes(project) }
+    :json => any written: Report {
+      json.means(result, written) and written.describes(project, video)
+    }
     :csv => any entries: List<MaskEntry> {
-      result == csv_text(entries) and describe(entries, project.masks)
+      result == csv_text(entries) and describe(entries, project.masks, video)
     }
     :ffmpeg => any entries: List<MaskEntry> {
-      result == ffmpeg_text(entries) and describe(entries, project.masks)
+      result == ffmpeg_text(entries) and describe(entries, project.masks, video)
     }
   }
 
   match self {
-    :json => json.pretty(json.encode(report(project)))
-    :csv => csv_rows(project.masks.map(mask_entry))
-    :ffmpeg => ffmpeg_filter(project.masks.map(mask_entry))
+    :json => json.pretty(json.encode(report(project, video)))
+    :csv => csv_rows(project.masks.map(mask => mask_entry(mask, video)))
+    :ffmpeg => ffmpeg_filter(project.masks.map(mask => mask_entry(mask, video)))
   }
 }
 
@@ -47,8 +51,8 @@ data LeakEntry { field: Text, frames: Span }
 
 data Report {
   recording: Text,
-  width: Int = screen.width(),
-  height: Int = screen.height(),
+  width: Int,
+  height: Int,
   frame_rate: Int = frames_a_second,
   frames: Span,
   leaks: List<LeakEntry>,
@@ -57,8 +61,8 @@ data Report {
 
 Report is Json
 
-fn report(project: Project) -> Report {
-  claim result.describes(project)
+fn report(project: Project, video: Video) -> Report {
+  claim result.describes(project, video)
 
   recording = project.recording
   leaks = leaks_in_order(judge_all(recording, project.masks))
@@ -66,33 +70,39 @@ fn report(project: Project) -> Report {
   proof the_list_is_exact(recording, project.masks)
   Report {
     recording: recording.title,
+    width: video.width,
+    height: video.height,
     frames: recording.whole(),
     leaks: leaks.map(leak => LeakEntry { field: names.of(leak.field), frames: leak.span }),
-    masks: project.masks.map(mask_entry),
+    masks: project.masks.map(mask => mask_entry(mask, video)),
   }
 }
 
-fn mask_entry(mask: Mask) -> MaskEntry {
-  claim result.describes(mask)
+fn mask_entry(mask: Mask, video: Video) -> MaskEntry {
+  claim result.describes(mask, video)
 
   MaskEntry {
     name: mask.name,
     frames: mask.span,
-    keyframes: mask.path.keys.map(key => KeyframeEntry { frame: key.frame, box: place(key.value) }),
-    holds: hold_entries(mask),
+    keyframes: mask.path.keys.map(key => KeyframeEntry {
+      frame: key.frame,
+      box: place(key.value, video),
+    }),
+    holds: hold_entries(mask, video),
   }
 }
 
-fn hold_entries(mask: Mask) -> List<HoldEntry> {
-  claim is_drawn_as(mask, result)
+fn hold_entries(mask: Mask, video: Video) -> List<HoldEntry> {
+  claim is_drawn_as(mask, result, video)
 
-  holds(mask).map(hold => HoldEntry { frames: hold.span, box: place(hold.box) })
+  holds(mask).map(hold => HoldEntry { frames: hold.span, box: place(hold.box, video) })
 }
 
-fn place(box: KeyRect) -> Place {
-  claim result.matches(box) and result.width > 0 and result.height > 0
+fn place(box: KeyRect, video: Video) -> Place {
+  claim result.matches(video.scale(box)) and result.width > 0 and result.height > 0
 
-  Place { x: box.left, y: box.top, width: box.width(), height: box.height() }
+  scaled = video.scale(box)
+  Place { x: scaled.left, y: scaled.top, width: scaled.width(), height: scaled.height() }
 }
 
 fn csv_rows(masks: [MaskEntry]) -> Text {
@@ -125,7 +135,7 @@ fn ffmpeg_filter(masks: [MaskEntry]) -> Text {
 
 // The rest of this file says what an export has to hold, for the claims above.
 
-spec fn Report.describes(self, project: Project) -> Bool {
+spec fn Report.describes(self, project: Project, video: Video) -> Bool {
   (recording, masks) = (project.recording, project.masks)
   has_the_leaks = any leaks: List<Leak> {
     are_the_leaks(leaks, recording, masks)
@@ -135,38 +145,47 @@ spec fn Report.describes(self, project: Project) -> Bool {
       })
   }
 
-  // A reader scales the boxes and times the frames by these, which are README.md's.
-  is_same_video = (@width, @height, @frame_rate) == (960, 540, 30)
+  // A reader places the boxes and times the frames by these.
+  is_same_video = (@width, @height, @frame_rate) == (video.width, video.height, 30)
     and @recording == recording.title
     and @frames == recording.whole()
 
-  is_same_video and has_the_leaks and describe(@masks, masks)
+  is_same_video and has_the_leaks and describe(@masks, masks, video)
 }
 
-spec fn describe(entries: [MaskEntry], masks: [Mask]) -> Bool {
-  entries.size == masks.size and (every i, mask in masks { entries[i].describes(mask) })
+spec fn describe(entries: [MaskEntry], masks: [Mask], video: Video) -> Bool {
+  entries.size == masks.size and (every i, mask in masks { entries[i].describes(mask, video) })
 }
 
-spec fn MaskEntry.describes(self, mask: Mask) -> Bool {
+spec fn MaskEntry.describes(self, mask: Mask, video: Video) -> Bool {
   @name == mask.name
     and @frames == mask.span
-    and is_drawn_as(mask, @holds)
+    and is_drawn_as(mask, @holds, video)
     and @keyframes.size == mask.path.keys.size
     and (every i, key in mask.path.keys {
-      @keyframes[i].frame == key.frame and @keyframes[i].box.matches(key.value)
+      @keyframes[i].frame == key.frame and @keyframes[i].box.matches(video.scale(key.value))
     })
 }
 
-// Whoever fills these boxes on their frames hides just the pixels that the audit took as masked.
-spec fn is_drawn_as(mask: Mask, stills: [HoldEntry]) -> Bool {
+// Whoever fills these boxes on their frames hides just the pixels of the video that show some part
+// of what the audit took as masked.
+spec fn is_drawn_as(mask: Mask, stills: [HoldEntry], video: Video) -> Bool {
   is_same_cover = every frame: Int {
     every pixel: Pixel {
-      mask.covers(frame, pixel)
+      (mask.span.has(frame) and video.overlaps(pixel, mask.box_at(frame)))
         == (any still in stills { still.frames.has(frame) and still.box.has(pixel) })
     }
   }
 
-  is_same_cover and (every still in stills { still.box.width > 0 and still.box.height > 0 })
+  // The rows are the mask's own at any size, and so are the same in every format.
+  are_its_holds = stills.size == holds(mask).size
+    and (every i, hold in holds(mask) {
+      stills[i].frames == hold.span and stills[i].box.matches(video.scale(hold.box))
+    })
+
+  is_same_cover
+    and are_its_holds
+    and (every still in stills { still.box.width > 0 and still.box.height > 0 })
 }
 
 spec fn Place.has(self, pixel: Pixel) -> Bool {

@@ -7,8 +7,9 @@ pub const max_width = 3840
 pub const min_height = 180
 pub const max_height = 2160
 
-pub data Video { width: Size, height: Size }
-  where min_width <= width <= max_width and min_height <= height <= max_height
+pub type Width = Int where min_width <= it <= max_width
+pub type Height = Int where min_height <= it <= max_height
+pub data Video { width: Width, height: Height }
 
 pub const unscaled = Video { width: screen.width(), height: screen.height() }
 

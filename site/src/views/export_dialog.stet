@@ -7,13 +7,14 @@ import widgets/tabs
 import ../rules/exports { Format }
 import ../rules/recording { screen }
 import ../rules/span { frames_a_second }
+import ../rules/video { unscaled }
 import ../state/editor
 import ../state/fixes
 
 pub view ExportDialog(on.close) {
   var format = Format.json
-  live text = @format.write(editor.project)
-  live file_name = @format.file_name(editor.leaks)
+  live text = @format.write(editor.project, unscaled)
+  live file_name = @format.file_name(editor.leaks, unscaled)
 
   <dialog.Dialog class="export" aria-label="Export masks" on.close={on.close()}>
     <div class="stack">

@@ -70,5 +70,5 @@ test "a CSV that leaks has a new name, and nothing more in its text" {
   for step in ["Export", "CSV", "Download", "Fix all first", "Download"] { tab.click(step) }
   files = tab.downloads()
   expect files.map(file => file.name) == ["masks-leaking.csv", "masks.csv"]
-  expect files[0].text() == Format.csv.write(Sample.refund.project())
+  expect files[0].text() == Format.csv.write(Sample.refund.project(), unscaled)
 }
