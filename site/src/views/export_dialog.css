@@ -1,3 +1,3 @@
-.export { --code-max-height: 34dvh; width: min(720px, 94vw); max-width: none; }
+.export { --code-max-height: 26dvh; width: min(720px, 94vw); max-width: none; }
 .alert { display: flex; align-items: center; justify-content: space-between; }
 .alert p { margin: 0; }

@@ -5,16 +5,18 @@ import extra/code_view
 import widgets/dialog
 import widgets/tabs
 import ../rules/exports { Format }
-import ../rules/recording { screen }
 import ../rules/span { frames_a_second }
-import ../rules/video { unscaled }
+import ../rules/video { max_height, max_width, min_height, min_width, unscaled }
 import ../state/editor
 import ../state/fixes
 
+// The size outlasts the dialog. It's no part of a project, so it's neither saved nor undone.
+var video = unscaled
+
 pub view ExportDialog(on.close) {
   var format = Format.json
-  live text = @format.write(editor.project, unscaled)
-  live file_name = @format.file_name(editor.leaks, unscaled)
+  live text = @format.write(editor.project, @video)
+  live file_name = @format.file_name(editor.leaks, @video)
 
   <dialog.Dialog class="export" aria-label="Export masks" on.close={on.close()}>
     <div class="stack">
@@ -25,6 +27,7 @@ pub view ExportDialog(on.close) {
           <button class="small" on.click={fixes.accept_all()}>"Fix all first"</button>
         </div>
       }
+      <VideoFields/>
       <tabs.Tabs
         id="formats"
         aria-label="Format"
@@ -36,7 +39,7 @@ pub view ExportDialog(on.close) {
       </tabs.Tabs>
       <tabs.Panel id="formats" class="stack">
         <p class="muted">
-          "{@format.summary} The boxes are for a video of {screen.width()} by {screen.height()} "
+          "{@format.summary} The boxes are for a video of {@video.width} by {@video.height} "
           "pixels at {frames_a_second} frames a second. "
           "Frames count from 0, and a range includes both ends."
         </p>
@@ -50,4 +53,43 @@ pub view ExportDialog(on.close) {
       </footer>
     </div>
   </dialog.Dialog>
+}
+
+view VideoFields() {
+  <div class="fields">
+    <SizeField
+      label="Video width"
+      pixels={@video.width}
+      least={min_width}
+      most={max_width}
+      on.set={@video.width = value}
+    />
+    <SizeField
+      label="Video height"
+      pixels={@video.height}
+      least={min_height}
+      most={max_height}
+      on.set={@video.height = value}
+    />
+  </div>
+}
+
+// Unlike a NumberField, this counts at each key. If it waited until it was left, Escape would lose
+// the number, and a tap on Download could miss, as the longer name and sentence moved the button.
+view SizeField(label: Str, pixels: Int, least: Int, most: Int, on.set: Int) {
+  var typed = pixels
+  live allowed = @typed.clamp(least, most)
+
+  <label>
+    {label}
+    <input
+      type="number"
+      inputmode="numeric"
+      min={least}
+      max={most}
+      value={edit @typed}
+      on.input={on.set(@allowed)}
+      on.change={@typed = @allowed}
+    />
+  </label>
 }

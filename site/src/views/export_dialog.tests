@@ -1,5 +1,6 @@
-import test_tabs { open_tab, role }
-import ../page { enter }
+import test_tabs { BrowserTab, css, open_tab, role }
+import ../page { choose, enter, seek }
+import ../rules/video { Video }
 import ../samples/samples { Sample }
 
 with test_tabs
@@ -71,4 +72,165 @@ test "a CSV that leaks has a new name, and nothing more in its text" {
   files = tab.downloads()
   expect files.map(file => file.name) == ["masks-leaking.csv", "masks.csv"]
   expect files[0].text() == Format.csv.write(Sample.refund.project(), unscaled)
+}
+
+fn choose_size(tab: BrowserTab, width: Int, height: Int) {
+  enter(tab, "Video width", "{width}")
+  enter(tab, "Video height", "{height}")
+}
+
+fn shown_size(tab: BrowserTab) -> Text {
+  "{tab.value("Video width")} by {tab.value("Video height")}"
+}
+
+// The file's name, and then its lines.
+fn download(tab: BrowserTab, format: Str) -> List<Text> {
+  tab.click(format)
+  tab.click("Download")
+  file = tab.downloads().last() else panic("nothing was downloaded")
+  [file.name] + file.text().lines().map(line => "{line}")
+}
+
+fn with_one_mask() -> BrowserTab {
+  tab = open_tab("/")
+  choose(tab, "Your own recording")
+  tab.click(role(:tab, "Masks"))
+  tab.click("Add mask")
+  for (field, number) in [("X", 300), ("Y", 150), ("Width", 120), ("Height", 30)] {
+    enter(tab, field, "{number}")
+  }
+
+  tab.click("Export")
+  tab
+}
+
+test "a CSV at 1920 by 1080 has every row, scaled" {
+  tab = open_tab("/")
+  tab.click("Export")
+  choose_size(tab, 1920, 1080)
+  file = download(tab, "CSV")
+  expect file[0] == "masks-leaking-1920x1080.csv"
+  expect file[2..].size == 140
+  expect file[2..4] == [`"Name mask",0,40,310,550,296,68`, `"Name mask",41,41,310,546,296,70`]
+  expect tab.has_text(role(:dialog), "for a video of 1920 by 1080 pixels at 30 frames a second.")
+}
+
+test "a filter follows one size and then another" {
+  tab = with_one_mask()
+  choose_size(tab, 1280, 720)
+  expect download(tab, "FFmpeg") == [
+    "masks-1280x720.txt",
+    "drawbox=x=400:y=200:w=160:h=40:c=black:t=fill:enable='between(n,0,299)'",
+  ]
+  choose_size(tab, 640, 360)
+  expect download(tab, "FFmpeg")[1].starts_with("drawbox=x=200:y=100:w=80:h=20:")
+}
+
+test "the dialog opens at the size that it had, and scales a mask that's off the screen" {
+  tab = with_one_mask()
+  choose_size(tab, 1440, 900)
+  expect download(tab, "CSV")[2..] == [`"Mask 1",0,299,450,250,180,50`]
+  tab.click("Close")
+  enter(tab, "X", "-30")
+  enter(tab, "Y", "-15")
+  tab.click("Export")
+  expect shown_size(tab) == "1440 by 900"
+  expect download(tab, "CSV")[2..] == [`"Mask 1",0,299,-45,-25,180,50`]
+}
+
+test "a size outside its limits becomes the nearest limit" {
+  tab = with_one_mask()
+  choose_size(tab, 10, 9999)
+  expect shown_size(tab) == "320 by 2160"
+  file = download(tab, "CSV")
+  expect file[0] == "masks-320x2160.csv" and file[2..] == [`"Mask 1",0,299,100,600,40,120`]
+  choose_size(tab, 3841, -1)
+  expect shown_size(tab) == "3840 by 180"
+  choose_size(tab, 5000, 179)
+  expect shown_size(tab) == "3840 by 180"
+}
+
+test "a size changes only the export, and lasts for every recording until a reload" {
+  tab = open_tab("/")
+  tab.click("Export")
+  choose_size(tab, 1920, 1080)
+  tab.click("Close")
+  expect tab.is_disabled("Undo")
+  tab.click("Select Email mask")
+  seek(tab, 40)
+  expect ["X", "Y", "Width", "Height"].map(field => tab.value(field)).join(" ") == "155 349 202 30"
+
+  tab.click("Export")
+  tab.click("Fix all first")
+  expect download(tab, "JSON")[0] == "masks-1920x1080.json"
+  tab.click("Close")
+  choose(tab, "Rotating an API key")
+  tab.click("Export")
+  expect shown_size(tab) == "1920 by 1080"
+
+  tab.reload()
+  tab.click("Export")
+  expect shown_size(tab) == "960 by 540"
+  expect download(tab, "JSON")[0] == "masks-leaking.json"
+}
+
+test "each tab has its own size" {
+  (tab, other) = (open_tab("/"), open_tab("/"))
+  tab.click("Export")
+  other.click("Export")
+  choose_size(tab, 1920, 1080)
+  other.click("Fix all first")
+  expect download(other, "CSV")[0] == "masks.csv"
+  expect download(tab, "CSV")[0] == "masks-1920x1080.csv"
+}
+
+test "what's shown, copied and downloaded follows a size as it's typed" {
+  tab = open_tab("/")
+  tab.click("Export")
+  tab.type("Video width", "3840")
+  tab.type("Video height", "2160")
+  expect tab.has_text(role(:dialog), "for a video of 3840 by 2160 pixels")
+  expect tab.has_text(role(:dialog), "masks-leaking-3840x2160.json")
+  expect tab.has_text(role(:dialog), `"height": 2160`)
+  tab.click("Copy code")
+  tab.click("Download")
+  expected = Format.json.write(Sample.refund.project(), Video { width: 3840, height: 2160 })
+  expect tab.copied() == expected and tab.downloads()[0].text() == expected
+}
+
+test "a size is set by keyboard, and is kept when Escape closes the dialog" {
+  tab = with_one_mask()
+  tab.press_in("Video width", "up")
+  tab.press("tab")
+  expect tab.is_focused("Video height")
+
+  // In a field, this is no Undo of the mask's last edit.
+  tab.press("ctrl+z")
+  tab.type("Video height", "9999")
+  tab.press("escape")
+  expect tab.is_disabled("Redo")
+  tab.click("Export")
+  expect shown_size(tab) == "961 by 2160"
+}
+
+test "a size that's left blank, or isn't whole, stays as it was" {
+  tab = open_tab("/")
+  tab.click("Export")
+  choose_size(tab, 1920, 1080)
+  tab.type("Video width", each("", "1280.5"))
+  tab.press("tab")
+  expect shown_size(tab) == "1920 by 1080"
+  expect tab.has_text(role(:dialog), "masks-leaking-1920x1080.json")
+}
+
+test "on a phone, the size fits, and entering it doesn't move Download from under a finger" {
+  tab = open_tab("/")
+  tab.resize(each(320, 375), 900)
+  tab.tap("Export")
+  tab.type("Video width", "9999")
+  before = tab.bounding_box(css(".export footer"))
+  tab.tap("Download")
+  expect tab.bounding_box(css(".export footer")) == before
+  expect tab.downloads().map(file => file.name) == ["masks-leaking-3840x540.json"]
+  expect not tab.overflows_horizontally(css("html, .export"))
 }
