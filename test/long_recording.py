@@ -1,8 +1,12 @@
 #!/usr/bin/env python3
-"""Times Fix all in the built page, on a minute of six busy windows with twenty private fields."""
+"""Times Fix all in the built page, on a minute of six busy windows with twenty private fields.
+
+Then it exports those masks in each format, for the largest video.
+"""
 import json
 import random
 import tempfile
+import time
 
 from chromium import browser_that_crashes, serve_site
 
@@ -17,6 +21,26 @@ FIX_ALL = """(async () => {
     await new Promise(done => requestAnimationFrame(() => setTimeout(done)));
     return performance.now() - start;
 })()"""
+
+# The end of the file that's downloaded, for a format and a size.
+EXPORT = """(async (format, size) => {
+    const press = async label => {
+        [...document.querySelectorAll("button")].find(it => it.textContent == label).click();
+        await new Promise(done => requestAnimationFrame(() => setTimeout(done)));
+    };
+    await press("Export");
+    await press(format);
+    document.querySelectorAll(".export input").forEach((field, at) => {
+        field.value = size[at];
+        field.dispatchEvent(new Event("input", { bubbles: true }));
+    });
+    let file;
+    URL.createObjectURL = blob => (file = blob, "");
+    HTMLAnchorElement.prototype.click = () => {};
+    await press("Download");
+    await press("Close");
+    return (await file.text()).trim().split("\\n").slice(-20).join("\\n");
+})"""
 
 
 def busy_window(rng, id, private_rows):
@@ -59,6 +83,22 @@ def saved_work(seed, has_masks):
     return json.dumps({"edited": [["refund", project]]})
 
 
+def check_exports(tab):
+    def end_of_file(format, size):
+        return tab.run(f"{EXPORT}({json.dumps(format)}, {size})")
+
+    last_row = end_of_file("CSV", [960, 540]).splitlines()[-1]
+    x, y, width, height = (4 * int(cell) for cell in last_row.split(",")[-4:])
+    for format, box in [
+        ("JSON", f'"x":{x},"y":{y},"width":{width},"height":{height}}}'),
+        ("CSV", f",{x},{y},{width},{height}"),
+        ("FFmpeg", f"x={x}:y={y}:w={width}:h={height}:"),
+    ]:
+        start = time.monotonic()
+        assert box in "".join(end_of_file(format, [3840, 2160]).split())
+        print(f"Exporting {format} at 3840 by 2160 took {time.monotonic() - start:.2f} s")
+
+
 def time_fix_all(address, work):
     with tempfile.TemporaryDirectory(ignore_cleanup_errors=True) as profile:
         with browser_that_crashes(profile, address) as tab:
@@ -67,6 +107,7 @@ def time_fix_all(address, work):
             tab.expect(f"{VERDICT}.endsWith('of 20 fields safe on all 1800 frames')", True)
             took = tab.run(FIX_ALL)
             tab.expect(VERDICT, "20 of 20 fields safe on all 1800 frames")
+            check_exports(tab)
             return took / 1000
 
 
