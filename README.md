@@ -23,7 +23,8 @@ been tried only in Chromium.
   bring it to the front from the playhead on. The menu at the top has three samples and an empty
   desktop.
 - **X-ray** sees through the masks, and **As posted** shows what a viewer would see.
-- **Export** writes the masks with their frame ranges, as JSON, CSV or an FFmpeg filter.
+- **Export** writes the masks with their frame ranges, as JSON, CSV or an FFmpeg filter. Give it
+  your video's width and height, and every box is scaled to fit.
 
 Press `?` for the keyboard shortcuts.
 
@@ -113,7 +114,11 @@ The brief leaves these open, and they were decided so:
   titles. A new window whose title is taken gets a number. A heading that's given a value isn't
   private until it's ticked.
 - A scaled box's edges are rounded outward, so it hides all that its mask hid, and never shrinks to
-  nothing. Rows that come out with the same box on a small video aren't merged.
+  nothing. Rows that come out with the same box on a small video aren't merged. The JSON's `holds`
+  are the boxes that were checked. A tool that blends its scaled keyframes instead can fall short of
+  them, by less than a pixel of the mock screen and one of the video.
+- The export follows a size as it's typed, at the nearest limit meanwhile, so Escape keeps it. An
+  entry that's blank or isn't a whole number leaves the size as it was.
 - An export with leaks is allowed, with a warning. It never includes a field's value.
 - Each recording's edits are saved in the browser, and each tab has its own recording open. Undo is
   forgotten on a reload, on opening another recording, and when another tab changes this one. If a
@@ -151,10 +156,13 @@ masks, in each call that returns. Most of that code isn't proved free of panics.
   one can be accepted, closes the whole leak and keeps to the limits above (propose.stet). After
   *Fix all*, no private field leaks on any frame (project.stet).
 - **The searches end,** both for a leak's proposals and in *Fix all* (propose.stet, fix_all.stet).
-- **An export loses nothing.** The text of each format has every mask, as boxes that hide just the
-  pixels that the audit took as masked, on just those frames. Each box has a width and a height
-  above 0. The JSON also has every keyframe, the exact list of leaks, and the recording's title,
-  size, length and frame rate (exports.stet).
+- **An export loses nothing, at any size.** The text of each format has every mask, as the same
+  boxes on the same frames. They hide just those pixels of the video that show any part of what the
+  audit took as masked. Each box has a width and a height above 0. The JSON also has every keyframe,
+  scaled, the exact list of leaks, the video's size, and the recording's title, length and frame
+  rate (exports.stet).
+- **A scaled edge is in its exact place, or less than a pixel outside it.** At 960 by 540, no box
+  changes (video.stet).
 - **An edit to one mask leaves the others alone.** That holds for adding, changing and deleting one.
   No two masks of a project have the same id, and no two windows (project.stet).
 - **Masks stay in shape.** A box between two keyframes is never empty (mask.stet), and no proposal
@@ -195,6 +203,8 @@ masks, in each call that returns. Most of that code isn't proved free of panics.
 - That other programs read the exports as they're meant, and that none depends on a private value's
   letters. The proofs take the layout of a CSV row and of a filter as given. Tests read all three
   formats back, but the filter hasn't been run through FFmpeg.
+- That at 960 by 540 each file is byte for byte what it was, by digests of the refund sample's. That
+  the dialog exports for the size in its fields, and that choosing one changes nothing else.
 - All that the page does: showing the verdict and the list of leaks, naming and downloading a file,
   drawing, dragging, keys, Undo, starting over, saving, sharing work between tabs, and reading work
   that the first release saved. test/crash.py kills Chromium, and finds the work again.
