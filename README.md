@@ -127,49 +127,54 @@ The brief leaves these open, and they were decided so:
 
 ## What's proved
 
-These are claims in site/src/rules and state/work.stet. They hold for every recording and set of
-masks, in each call that returns. Most of that code isn't proved free of panics.
+These are claims in site/src/rules and state/work.stet, and hold for every recording and set of
+masks. They're about the answers that the page works out. That it shows those answers, and where it
+draws a field, are only tested. Most of the code isn't proved never to stop with an error.
 
-- **Safe means covered.** Every private field gets one verdict, and one that's called safe has each
-  of its visible pixels under a mask on each frame (audit.stet). What's visible goes by that frame's
-  order of windows, which is the one that the marks and the list give (recording.stet).
-- **A new length alters no kept frame.** The same windows and masks are on, in the same places and
-  with the same marks so far, and the same fields leak. Each new frame is the same as the old last
-  one, and no range, keyframe or mark is left past the end (project.stet). A path gains keyframes
-  only if one of its frames would change without them (length.stet). That the search for those ends,
-  and which names the question gives, are only tested.
-- **Editing a window's title, size or rows moves nothing.** No mask, range, keyframe, mark or other
-  window changes, a refusal changes nothing at all, and titles that were apart stay so
-  (project.stet). A window that's within the limits stays so, with no private heading, and only
-  unticking or deleting leaves it fewer private fields (revision.stet). That each edit does what was
-  asked, and that the right ones are refused, are only tested.
+- **Safe means covered.** Every private field gets one verdict. If it's called safe, each of its
+  visible pixels is under a mask on each frame (audit.stet). What's visible goes by that frame's
+  order of windows, as set by *Bring to front* and the list (recording.stet).
 - **The list of leaks is exact.** A field is listed for a frame just when it's private and a pixel
   of it shows. No leak is repeated or split, and they're in the order that they begin (audit.stet).
 - **Each private field has its own name.** Every one gets a name, and no two get the same
-  (names.stet). How a name is worded, and that the page shows it, are only tested.
+  (names.stet). How a name is worded is only tested.
+- **A fix never uncovers.** After one is accepted, or all are, each pixel that was masked on a frame
+  still is. Accepting one changes or adds its own mask, and no other (project.stet).
+- **A fix closes its leak, and keeps close to it.** A leak gets at least one proposal. Until the
+  next edit, each can be accepted, closes the whole leak, and keeps to the limits of 8 and 2 pixels
+  above (propose.stet).
+- **Fix all leaves no leak** (project.stet). It always ends, as does the search for a leak's
+  proposals (fix_all.stet, propose.stet). Nothing proved limits how much it hides, or how long it
+  takes.
+- **An export has every mask, at any size.** The three formats have the same boxes on the same
+  frames, each with a width and a height above 0. They hide just those pixels of the video that show
+  any part of a masked area. The JSON also has every keyframe, scaled, the exact list of leaks, the
+  video's size, and the recording's title, length and frame rate (exports.stet). In the JSON, the
+  proved boxes are the `holds`. Blending its keyframes instead can bare the edge of a safe field.
+- **A scaled edge is in its exact place, or less than a pixel outside it.** At 960 by 540, no box
+  changes (video.stet).
+- **A new length alters no kept frame.** The same windows and masks are on, in the same places and
+  the same order, and the same fields leak. Each new frame is the same as the old last one, and no
+  range, keyframe or mark is left past the end (project.stet). A window or mask gains keyframes only
+  if it would otherwise change on a kept frame (length.stet). That adding them ends, and that the
+  question names all that will go, are only tested.
+- **Editing a window's title, size or rows changes no mask or keyframe.** So it can bring a field
+  out from under its mask, which is then a leak. No range, mark or other window changes either, a
+  refused edit changes nothing, and no edit gives two windows one title (project.stet). A window
+  that's within the limits stays so, with no private heading, and only unticking or deleting leaves
+  it fewer private fields (revision.stet). That each edit does what was asked, that a good one is
+  never refused, and that a new window gets a title of its own, are only tested.
 - **Masks and windows are where their keyframes put them.** Between two keyframes, a mask is rounded
   outward from its steady path by less than a pixel, and a window is less than a pixel from its
   curve (mask.stet, recording.stet). Setting or removing a keyframe changes no other (track.stet).
-- **A fix never uncovers.** After one is accepted, or all are, each pixel that was masked on a frame
-  still is. Accepting one changes or adds its own mask, and no other (project.stet).
-- **A fix closes its leak, and keeps close to it.** A leak gets at least one proposal. Each fresh
-  one can be accepted, closes the whole leak and keeps to the limits above (propose.stet). After
-  *Fix all*, no private field leaks on any frame (project.stet).
-- **The searches end,** both for a leak's proposals and in *Fix all* (propose.stet, fix_all.stet).
-- **An export loses nothing, at any size.** The text of each format has every mask, as the same
-  boxes on the same frames. They hide just those pixels of the video that show any part of what the
-  audit took as masked. Each box has a width and a height above 0. The JSON also has every keyframe,
-  scaled, the exact list of leaks, the video's size, and the recording's title, length and frame
-  rate (exports.stet).
-- **A scaled edge is in its exact place, or less than a pixel outside it.** At 960 by 540, no box
-  changes (video.stet).
 - **An edit to one mask leaves the others alone.** That holds for adding, changing and deleting one.
-  No two masks of a project have the same id, and no two windows (project.stet).
+  No two masks of a recording have the same id, and no two windows (project.stet).
 - **Masks stay in shape.** A box between two keyframes is never empty (mask.stet), and no proposal
   or *Fix all* takes a mask past the end of the recording (propose.stet, fix_all.stet).
-- **Damage stays in its own recording.** Once damaged work has been split into entries, each sound
-  one is opened, and the text of each other one is kept (work.stet). Splitting it, telling which are
-  sound and showing the warning are only tested.
+- **Setting damaged work aside loses no other recording's.** Once damaged work has been split into
+  recordings, each that can be read is opened, and the text of each other one is kept (work.stet).
+  The rest of rule 6 is only tested: noticing the damage, splitting the work and showing the
+  warning. Some damage goes unnoticed today, and can even untick a private field (REVIEWS.md).
 
 ## What's checked as it runs
 
@@ -180,8 +185,9 @@ masks, in each call that returns. Most of that code isn't proved free of panics.
   is a bug, and ends that edit with nothing changed. It's proved that no code gets round the second
   check (project.stet).
 - An edit to a mask is checked to keep its id, and one to the windows to keep their ids apart.
-- Each recording's saved work is checked as it's read, for its boxes, its frames and any id that two
-  masks or two windows share. It counts as damaged if it fails, or if it was saved twice.
+- Each recording's saved work is checked as it's read, for its masks' boxes and frames, and any id
+  that two masks or two windows share. It counts as damaged if it fails, or if it was saved twice. A
+  window's size, and whether it runs past the end, aren't checked.
 
 ## What's only tested
 
@@ -196,9 +202,10 @@ masks, in each call that returns. Most of that code isn't proved free of panics.
   have to be just those that the audit calls exposed, with and without marks.
 - That a long title or label is cut short, and a value's letters stay in its box, by screenshots.
 - That *Fix all* takes under five seconds on 1,800 frames with six busy windows and twenty private
-  fields. test/long_recording.py times it, at about a second.
+  fields. test/long_recording.py times two such recordings, at a second or two. Others have taken up
+  to 16 seconds (REVIEWS.md).
 - That a fix adds few keyframes, that proposals are ranked well, and that *Fix all* adds no more
-  than accepting each best proposal in turn would. No claim stops *Fix all* from hiding too much.
+  than accepting each best proposal in turn would.
 - The pixel counts.
 - That other programs read the exports as they're meant, and that none depends on a private value's
   letters. The proofs take the layout of a CSV row and of a filter as given. Tests read all three
