@@ -60,3 +60,67 @@ scroll and come to the front three times took 3 to 4 s, and 6 to 7 s after that 
   leak, and these add up. The most that I saw was 3 pixels, after 2,103 leaks.
 - **Should an open mask's card cover the others?** In a browser of 1400 by 800, one with hundreds of
   keyframes, as after a cut, hides the masks above it in the list.
+
+## 2027-01-08, a second look, at 9b52ee4
+
+I drove the built page in Chromium, and looked where the review above didn't. Three more bugs turned
+up. They're numbered on from its two, which are still open.
+
+- Two real tabs: edits by turns, a frozen tab, Back to an older tab, and a killed browser. All kept
+  their work, but an edit while the other tab is busy doesn't (bug 3).
+- A press straight after typing (bug 4), double clicks, Help in the middle of a drag, two fingers on
+  the picture, and a phone on its side (bug 5).
+- *As posted* on screens with 1.25 to 3 device pixels to a pixel: six safe frames of the refund were
+  the same with other private values. Copy and Download agreed in each format, at up to 3.8 MB.
+- With 1,800 frames and 360 private fields, an edit or a cut took about a second, and a reload two.
+  A drag took 0.8 s for each move of the pointer.
+- Not tried: other browsers, a real phone, and FFmpeg.
+
+### Bugs
+
+**3. A long *Fix all* in one tab erases what's saved meanwhile in another, even on another
+recording.**
+
+Open the page in two tabs. In the first, have bug 2's recording, after its change of length (I put
+it in through the saved work, and changed the length on the page). In the second, open "Rotating an
+API key" and add a mask. Press *Fix all* in the first. While it's frozen, which was 10 s here, go to
+the second, press *Fix all* and add a mask. It has seven masks, and every field is safe.
+
+It should stay so, since README.md says that each recording's edits are saved, and nothing else
+touched this one. When the first tab finished, the second went back to one mask and five leaks, with
+Undo disabled and no warning in either tab. A reload didn't bring the work back. The same edits were
+kept when I made them after the first tab had finished.
+
+It doesn't depend on bug 2. The 1.3 s *Fix all* of test/long_recording.py's second recording lost
+the other tab's new mask too. So it did with both tabs on that recording, where README.md says that
+a tab that has missed a change has its edit refused.
+
+**4. Typing a position and then pressing *Add keyframe* throws the position away.**
+
+In "Refunding an order", on frame 50, open Phone mask under Masks. Type 300 in X, and without
+pressing Enter, click the middle of *Add keyframe*.
+
+The mask should have a keyframe on frame 50, at X 300, since that's what both steps ask for. Instead
+X went back to 663, and there was no keyframe on frame 50 and no message. The CSV had the mask
+standing still. One Undo brings the position back, but nothing says so.
+
+Name mask and the Notice window did the same, by mouse at 1400 by 800 and by touch at 390 by 800. It
+depends on the layout: a press near the button's left end kept the position, and so did any press
+for Email mask or Live chat.
+
+**5. On a phone that's on its side, the page can be stuck on the picture, and each try at scrolling
+edits the masks.**
+
+Open the page on an emulated phone of 844 by 390, where the picture is taller than the screen. Only
+the header can be swiped, so flick it gently upward. Mine stopped 69 and 112 pixels down, with
+nothing but the picture on the screen. Then swipe up, and down.
+
+There should always be a way to scroll to the leaks and the controls, which the owner has asked to
+work on a phone. Neither swipe scrolled. Each drew a mask over the whole recording and saved it, so
+five masks became seven, with Undo out of reach. A hard flick gets past the picture, and the page
+scrolls as it should when the phone is upright.
+
+### For the owner to decide
+
+- **Should every number outside its limits become the nearest limit?** README.md says so, but a
+  Length of `-5e3`, or of twenty nines, is refused with a message, as is `450.0`. Nothing is changed.
