@@ -2,33 +2,62 @@
 import contextlib
 import functools
 import http.server
+import itertools
 import json
 import os
 import shutil
 import signal
 import subprocess
+import tempfile
 import threading
 import time
 
 CHROMIUM = os.environ.get("CHROME") or os.environ.get("CHROME_PATH") or shutil.which("chromium")
+CALL_IDS = itertools.count(1)
+
+WORK_KEY = "stet-account/:unsent/work"
+VERDICT = """document.querySelector(".verdict p")?.textContent"""
+COUNT_MASKS = """document.querySelectorAll("[aria-label^='Lane of']").length"""
+COUNT_LEAKS = """document.querySelectorAll(".leaks > li").length"""
+ADD_MASK = """document.querySelector(".app").dispatchEvent(
+    new KeyboardEvent("keydown", { key: "m", code: "KeyM", bubbles: true }))"""
+
+
+def button(label):
+    return f"""[...document.querySelectorAll("button")]
+        .find(it => (it.ariaLabel ?? it.textContent) == {json.dumps(label)})"""
+
+
+def entering(label, value):
+    """A script that enters a value in a field."""
+    return f"""{{
+        const field = [...document.querySelectorAll("label")]
+            .find(it => it.textContent == {json.dumps(label)}).control;
+        field.value = {json.dumps(value)};
+        for (const name of ["input", "change"]) field.dispatchEvent(new Event(name, {{ bubbles: true }}));
+    }}"""
 
 
 class Tab:
     """The page, driven over Chromium's debugging pipes."""
 
     def __init__(self, browser, address):
-        self.browser, self.last_id, self.session = browser, 0, {}
+        self.browser, self.address, self.session = browser, address, {}
         target = self.call("Target.createTarget", url=address)["targetId"]
         self.session = self.call("Target.attachToTarget", targetId=target, flatten=True)
 
-    def call(self, method, **params):
-        self.last_id += 1
-        request = {"id": self.last_id, "method": method, "params": params, **self.session}
+    def send(self, method, **params):
+        """Doesn't wait for the reply."""
+        request = {"id": next(CALL_IDS), "method": method, "params": params, **self.session}
         self.browser.stdin.write(json.dumps(request).encode() + b"\0")
         self.browser.stdin.flush()
+        return request["id"]
+
+    def call(self, method, **params):
+        id = self.send(method, **params)
         while True:
             reply = json.loads(b"".join(iter(self.read_byte, b"\0")))
-            if reply.get("id") == self.last_id:
+            if reply.get("id") == id:
                 return reply.get("result", {})
 
     def read_byte(self):
@@ -44,7 +73,19 @@ class Tab:
         deadline = time.monotonic() + 30
         while (found := self.run(script)) != wanted:
             assert time.monotonic() < deadline, f"expected {wanted}, and found {found}"
-            time.sleep(0.2)
+            time.sleep(0.05)
+
+    def press(self, label):
+        self.expect(f"{button(label)}?.disabled", False)
+        self.run(f"{button(label)}.click()")
+
+    def choose(self, title):
+        self.press("Choose a recording")
+        self.press(title)
+
+    def reload(self):
+        self.run("window.isOld = true; location.reload()")
+        self.expect(f"!window.isOld && {VERDICT} != null", True)
 
 
 @contextlib.contextmanager
@@ -63,6 +104,17 @@ def browser_that_crashes(profile, address):
     finally:
         os.killpg(browser.pid, signal.SIGKILL)
         browser.wait()
+
+
+@contextlib.contextmanager
+def tab_with_work(address, work):
+    """A tab of a new browser, in which this work has been saved."""
+    with tempfile.TemporaryDirectory(ignore_cleanup_errors=True) as profile:
+        with browser_that_crashes(profile, address) as tab:
+            tab.expect(VERDICT, "1 of 5 fields safe on all 300 frames")
+            tab.run(f"localStorage.setItem('{WORK_KEY}', {json.dumps(work)})")
+            tab.reload()
+            yield tab
 
 
 def serve_site():

@@ -6,11 +6,7 @@ A page test can't do this, since its browser never loses what it has stored.
 import tempfile
 import time
 
-from chromium import browser_that_crashes, serve_site
-
-COUNT_MASKS = """document.querySelectorAll("[aria-label^='Lane of']").length"""
-ADD_MASK = """document.querySelector(".app").dispatchEvent(
-    new KeyboardEvent("keydown", { key: "m", code: "KeyM", bubbles: true }))"""
+from chromium import ADD_MASK, COUNT_MASKS, browser_that_crashes, serve_site
 
 address = serve_site()
 
