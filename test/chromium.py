@@ -19,6 +19,8 @@ WORK_KEY = "stet-account/:unsent/work"
 VERDICT = """document.querySelector(".verdict p")?.textContent"""
 COUNT_MASKS = """document.querySelectorAll("[aria-label^='Lane of']").length"""
 COUNT_LEAKS = """document.querySelectorAll(".leaks > li").length"""
+IS_REFUSED = """document.body.textContent.includes("Another tab has changed this recording")"""
+HAS_WARNING = """document.querySelector(".unreadable, .toast[data-kind=warning]") != null"""
 ADD_MASK = """document.querySelector(".app").dispatchEvent(
     new KeyboardEvent("keydown", { key: "m", code: "KeyM", bubbles: true }))"""
 
@@ -83,6 +85,11 @@ class Tab:
         self.press("Choose a recording")
         self.press(title)
 
+    def open_another(self):
+        other = Tab(self.browser, self.address)
+        other.expect(f"{VERDICT} != null", True)
+        return other
+
     def reload(self):
         self.run("window.isOld = true; location.reload()")
         self.expect(f"!window.isOld && {VERDICT} != null", True)
@@ -117,9 +124,9 @@ def tab_with_work(address, work):
             yield tab
 
 
-def serve_site():
+def serve_site(files=http.server.SimpleHTTPRequestHandler):
     """Returns its address."""
-    handler = functools.partial(http.server.SimpleHTTPRequestHandler, directory=os.environ["SITE"])
+    handler = functools.partial(files, directory=os.environ["SITE"])
     server = http.server.ThreadingHTTPServer(("127.0.0.1", 0), handler)
     threading.Thread(target=server.serve_forever, daemon=True).start()
     return f"http://127.0.0.1:{server.server_port}/"

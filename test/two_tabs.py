@@ -6,21 +6,14 @@ A page test can't do this, since its tabs take turns.
 import contextlib
 import time
 
-from chromium import ADD_MASK, COUNT_LEAKS, COUNT_MASKS, VERDICT, Tab, button, serve_site
+from chromium import (
+    ADD_MASK, COUNT_LEAKS, COUNT_MASKS, HAS_WARNING, IS_REFUSED, VERDICT, button, serve_site,
+)
 from cut_recording import tab_with_cut_recording
-
-IS_REFUSED = """document.body.textContent.includes("Another tab has changed this recording")"""
-HAS_WARNING = """document.querySelector(".unreadable, .toast[data-kind=warning]") != null"""
 
 
 def says_closed(count):
     return f"""document.body.textContent.includes("Closed {count} leaks.")"""
-
-
-def second_tab(first):
-    tab = Tab(first.browser, first.address)
-    tab.expect(f"{VERDICT} != null", True)
-    return tab
 
 
 @contextlib.contextmanager
@@ -36,7 +29,7 @@ def during_fix_all(tab):
 
 def work_on_another_recording_is_kept(address):
     with tab_with_cut_recording(address) as first:
-        second = second_tab(first)
+        second = first.open_another()
         second.choose("Rotating an API key")
         second.run(ADD_MASK)
         time.sleep(1)
@@ -64,7 +57,7 @@ def work_on_another_recording_is_kept(address):
 
 def work_on_the_same_recording_is_kept(address):
     with tab_with_cut_recording(address) as first:
-        second = second_tab(first)
+        second = first.open_another()
         with during_fix_all(first):
             second.run(ADD_MASK)
             second.expect(COUNT_MASKS, 21)
