@@ -47,6 +47,9 @@ Press `?` for the keyboard shortcuts.
    Undo gains no step.
 9. At any size, the three formats give the same boxes on the same frames. At 960 by 540, nothing is
    scaled, and each file is what it was before a size could be chosen.
+10. An edit in one tab never erases what another tab has saved, however long it takes. If that tab
+    has changed the same recording meanwhile, its change stays, and the edit is refused with a
+    message. The one exception is two saves in the same instant, under Limits.
 
 The owner has settled these:
 
@@ -123,7 +126,16 @@ The brief leaves these open, and they were decided so:
 - Each recording's edits are saved in the browser, and each tab has its own recording open. Undo is
   forgotten on a reload, on opening another recording, and when another tab changes this one. If a
   tab has slept through such a change, its next edit is refused, and it shows the newer work.
+- An edit shows at once, and is saved as soon as the tab is idle, for which playback waits. A tab
+  that's closed or reloaded before that saves an edit of the last tenth of a second straight away.
+  For an older one, the browser asks before leaving.
 - A drag is called off by Escape, by another edit, or if its lane leaves the timeline.
+
+## Limits
+
+- A browser has no lock on its storage. If two tabs save in the same instant, the later save can
+  erase the earlier edit, even on another recording. The instant is a few hundredths of a second,
+  or some tenths with megabytes of work or on a slow device.
 
 ## What's proved
 
@@ -215,6 +227,7 @@ draws a field, are only tested. Most of the code isn't proved never to stop with
 - All that the page does: showing the verdict and the list of leaks, naming and downloading a file,
   drawing, dragging, keys, Undo, starting over, saving, sharing work between tabs, and reading work
   that the first release saved. test/crash.py kills Chromium, and finds the work again.
+  test/two_tabs.py and test/busy_tab.py save in one real tab while another is busy with an edit.
 
 ## The code
 

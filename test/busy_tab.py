@@ -4,6 +4,7 @@ import contextlib
 import http.server
 import json
 import threading
+import time
 
 from chromium import (
     ADD_MASK, COUNT_MASKS, HAS_WARNING, IS_REFUSED, WORK_KEY, button, entering, serve_site,
@@ -107,3 +108,32 @@ with tab_with_work(serve_site(FilesAndHold), NO_WORK) as busy:
 
     print("an edit takes long to draw, while the other tab edits api_key")
     try_edit(busy, other, [], f"requestAnimationFrame(() => {{ {ADD_MASK}; {HOLD} }})", "api_key")
+
+    print("a quick edit outlasts a reload that follows at once")
+    count = busy.run(COUNT_MASKS)
+    busy.reload(after=ADD_MASK)
+    assert busy.run(COUNT_MASKS) == count + 1
+
+    print("a tab that's left straight after it was held up asks first, and erases nothing")
+    leave = 'window.asks = !dispatchEvent(new Event("beforeunload", { cancelable: true }))'
+    other.choose(TITLES["api_key"])
+    with held_up(busy, f"{ADD_MASK}; {HOLD}; {leave}"):
+        kept = add_mask(other, "api_key")
+        time.sleep(0.2)
+    assert busy.run("window.asks")
+    other.expect(f"JSON.parse({saved('refund')}).masks.length", count + 2)
+    assert other.run(saved("api_key")) == kept
+
+    print("an edit is saved while a recording plays, however slow its frames are")
+    busy.press("Play")
+    busy.run("""{
+        const request = requestAnimationFrame;
+        window.requestAnimationFrame = draw => request(time => {
+            draw(time);
+            for (const end = Date.now() + 300; Date.now() < end; );
+        });
+    }""")
+    busy.expect("document.querySelector('.clock strong').textContent != 'Frame 50'", True)
+    start = time.monotonic()
+    add_mask(busy, "refund")
+    assert time.monotonic() - start < 5 and busy.run(f"{button('Pause')} != null")

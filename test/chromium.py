@@ -90,8 +90,8 @@ class Tab:
         other.expect(f"{VERDICT} != null", True)
         return other
 
-    def reload(self):
-        self.run("window.isOld = true; location.reload()")
+    def reload(self, after=""):
+        self.run(f"{after}; window.isOld = true; location.reload()")
         self.expect(f"!window.isOld && {VERDICT} != null", True)
 
 

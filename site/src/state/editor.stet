@@ -1,4 +1,5 @@
 // The project that's open, and what the audit makes of it.
+import browser
 import storage
 import extra/undo
 import widgets/toasts
@@ -32,8 +33,16 @@ pub live is_unreadable = @work.is_unreadable
 var dragged: Project? = none
 var history = undo.History<Project>.new(max_steps: 200)
 
+// An edit shows at once, and is saved a moment later. `seen` is the project that it was made on.
+data Unsaved { sample: Sample, seen: Project, changed: Project, began: MonotonicTime, news: Text? }
+
+var unsaved = List<Unsaved>()
+pub live is_saving = not @unsaved.is_empty()
+
 // The project as it is without the drag that's under way.
-pub live settled: Project = @work.value.project(@sample)
+pub live settled: Project =
+  @unsaved.last_where(it => it.sample == @sample)?.changed else @work.value.project(@sample)
+
 pub live project: Project = @dragged else @settled
 pub live recording = @project.recording
 pub live field_names = FieldNames(@recording)
@@ -47,29 +56,69 @@ pub live can_redo = @history.can_redo()
 // The project as this tab last left it, which is the one that Undo goes back from.
 var last_known = @settled
 
-// A tab that was frozen may have missed another's save. Its change is then dropped, since saving it
-// would erase that work, and this returns false.
-fn settle(changed: Project) -> ignorable Bool {
+fn settle(changed: Project, began: MonotonicTime, news: Text? = none) {
   // Any change ends a drag, which was begun on a project that's no longer there.
   cancel_drag()
-  (edited_sample, seen) = (@sample, @settled)
+  @unsaved.push(Unsaved { sample: @sample, seen: @settled, changed, began, news })
+  @last_known = changed
+  save_in_turn()
+}
+
+action save_in_turn() {
+  skip if running
+
+  while @is_saving {
+    await catch_up()
+    save_oldest()
+  }
+}
+
+// A tab reads its own copy of the storage, which gets other tabs' saves only between its tasks, and
+// may take a few to get them all. So this waits for a run of turns in which nothing held the tab
+// up. It asks less each time, so that a slow device gets to save too.
+fn catch_up() {
+  var allowed = 10ms
+  loop {
+    began = Clock.monotonic()
+    for _ in 0..10 { await sleep(0s) }
+    if Clock.monotonic() - began <= allowed { return }
+    allowed = allowed * 2
+  }
+}
+
+// A tab that's leaving can't wait. It saves what was done just now, but if it has been busy since,
+// it may have missed another's save, so the browser asks.
+task save_before_leaving {
+  window.on_beforeunload(leaving => {
+    oldest = @unsaved.first() else return
+    if Clock.monotonic() - oldest.began > 100ms { return leaving.prevent_default() }
+    while @is_saving { save_oldest() }
+  })
+
+  await until false
+}
+
+// If another tab has changed the recording meanwhile, the edit is dropped, with those that built on
+// it, since saving it would erase that work.
+fn save_oldest() {
+  oldest = @unsaved.first() else return
   is_kept = @work.change(newest => {
-    if newest.project(edited_sample) != seen { return false }
-    newest.edited[edited_sample] = changed
+    if newest.project(oldest.sample) != oldest.seen { return false }
+    newest.edited[oldest.sample] = oldest.changed
     true
   })
 
-  if is_kept {
-    @last_known = changed
-  } else {
-    forget_history()
+  _ = @unsaved.remove(0)
+  if not is_kept {
+    @unsaved.retain(later => later.sample != oldest.sample)
+    if oldest.sample == @sample { forget_history() }
     toasts.show(
       "Another tab has changed this recording. Look it over, and try again.",
       kind: :warning,
     )
+  } else if oldest.news is some(news) {
+    toasts.show(news, kind: :success)
   }
-
-  is_kept
 }
 
 fn hear_other_tab() {
@@ -94,23 +143,24 @@ pub fn start_over() {
   change(it => it = copy original)
 }
 
-// Makes a change as one step of Undo. Returns false if it was dropped.
-pub fn change(make_change: fn(edit Project)) -> ignorable Bool {
+// Makes a change as one step of Undo. `news` is shown once it's saved, unless it's dropped.
+pub fn change(make_change: fn(edit Project), news: Text? = none) {
+  began = Clock.monotonic()
   var changed = copy @settled
   make_change(edit changed)
-  if changed == @settled { return true }
+  if changed == @settled { return }
   @history.record(@settled)
-  settle(changed)
+  settle(changed, began, news: news)
 }
 
 pub fn undo_step() {
   var restored = copy @settled
-  if @history.undo(edit restored) { settle(restored) }
+  if @history.undo(edit restored) { settle(restored, Clock.monotonic()) }
 }
 
 pub fn redo_step() {
   var restored = copy @settled
-  if @history.redo(edit restored) { settle(restored) }
+  if @history.redo(edit restored) { settle(restored, Clock.monotonic()) }
 }
 
 pub fn begin_drag() { @dragged = @settled }

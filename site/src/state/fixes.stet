@@ -1,5 +1,4 @@
 // The fixes on offer for the leak that's open.
-import widgets/toasts
 import ../rules/fix { Fix }
 import ../rules/propose { propose }
 import ./editor
@@ -23,6 +22,5 @@ pub fn accept_one(proposal: Fix) { editor.change(project => project.accept(propo
 
 pub fn accept_all() {
   count = editor.leaks.size
-  if not editor.change(project => project.fix_all()) { return }
-  toasts.show("Closed {count.with_noun("leak", "leaks")}.", kind: :success)
+  editor.change(project => project.fix_all(), news: "Closed {count.with_noun("leak", "leaks")}.")
 }

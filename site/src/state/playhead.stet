@@ -25,7 +25,8 @@ pub fn toggle() {
 
 // A slow device plays slowly rather than skip a frame, since that frame could be the leak.
 task play {
-  run while @is_playing
+  // An edit isn't saved until the tab is idle.
+  run while @is_playing and not editor.is_saving
 
   frame_ms = 1000.0 / F64(frames_a_second)
   var due = (await Window.next_frame()) + frame_ms
