@@ -1,4 +1,5 @@
 // What the page makes of saved work that has been damaged.
+import json
 import test_tabs { BrowserTab, open_tab, role }
 import ../page { choose, listed_leaks, mask_count, says_unreadable }
 import ../rules/rect { Rect }
@@ -111,5 +112,52 @@ test "whatever the damage, it costs only its own recordings, and their text is n
 
   for sample, entry in entries {
     expect saved_text(tab).contains(entry) == victims.has(sample)
+  }
+}
+
+// Two recordings are fixed, and then the refund's email is left bare.
+fn tab_with_a_bare_email() -> BrowserTab {
+  tab = open_tab("/")
+  for title in ["Rotating an API key", "Refunding an order"] {
+    choose(tab, title)
+    tab.click("Fix all")
+  }
+
+  tab.click("Select Email mask")
+  tab.click("Delete mask")
+  tab
+}
+
+test "a name that's misspelled or missing is damage, and never makes a bare field safe" {
+  set_time_limit(120s)
+  tab = tab_with_a_bare_email()
+  (sound, damaged) = each(
+    (`m.okafor@example.com","is_private"`, `m.okafor@example.com","is_privatd"`),
+    (`m.okafor@example.com","is_private":true`, `m.okafor@example.com"`),
+    (`"masks"`, `"masms"`),
+    (`"marks"`, `"marms"`),
+    (`"scroll"`, `"scrolk"`),
+  )
+  damage(tab, sound, damaged)
+  entry = json.parse(saved_text(tab)).at("edited").item(1).raw().json()
+  expect entry.starts_with(`["refund"`) and entry.contains(damaged)
+  expect look_at(tab, "Refunding an order") == (5, 5, true)
+  expect look_at(tab, "Rotating an API key") == (5, 0, false)
+
+  tab.press("m")
+  tab.reload()
+  expect saved_text(tab).contains(entry)
+}
+
+test "work whose list of recordings is misnamed opens as new, with the warning on each" {
+  tab = tab_with_a_bare_email()
+  tab.reload()
+  expect look_at(tab, "Refunding an order") == (6, 1, false)
+  expect listed_leaks(tab) == ["Email frames 0–299 300 frames"]
+
+  damage(tab, `"edited"`, `"editee"`)
+  for sample in Sample.all {
+    (masks, _, has_warning) = look_at(tab, sample.title)
+    expect masks == sample.project().masks.size and has_warning
   }
 }

@@ -122,6 +122,7 @@ test "work that the first release saved is still there" {
 
   choose(tab, "Your own recording")
   expect verdict(tab) == "Every private field is safe: 2 of 2 fields safe on all 300 frames"
+  expect not says_unreadable(tab)
 }
 
 test "the page says when saved work can't be read" {
