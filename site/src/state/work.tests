@@ -1,4 +1,5 @@
 import ../rules/rect { Rect }
+import ../rules/scenes { frames, pin_box, recording_of, still_mask, window_at }
 
 fn edited(sample: Sample) -> Project {
   var project = sample.project()
@@ -73,4 +74,70 @@ test "work that was saved before windows had marks opens unchanged" {
   before = entry(:spammer).replace(`,"marks":[]`, "")
   expect before != entry(:spammer) and not before.contains("marks")
   expect read_between(before)?.edited.get(:spammer) == edited(:spammer)
+}
+
+// Every way to spoil one name of a JSON value, at any depth. Each comes with whether an earlier
+// release could have saved that, since those had no marks, versions or damage set aside.
+fn spoiled(sound: json.Tree) -> List<(json.Tree, Bool)> {
+  var all = List<(json.Tree, Bool)>()
+  match sound {
+    :list(items) => for at, item in items {
+      for (changed, is_old) in spoiled(item) {
+        var others = copy items
+        others[at] = changed
+        all.push((:list(others), is_old))
+      }
+    }
+    :object(fields) => {
+      all.push((with_member(sound, "extra", :null), false))
+      for at, name in fields.names {
+        var without = copy sound
+        _ = without.remove(name)
+        all.push((without, name is "marks" | "stet_version" | "set_aside"))
+        all.push((with_member(without, "{name}x", fields.values[at]), false))
+        all.push((with_member(sound, name, :null), false))
+        for (changed, is_old) in spoiled(fields.values[at]) {
+          all.push((with_member(sound, name, changed), is_old))
+        }
+      }
+    }
+    else => {}
+  }
+
+  all
+}
+
+fn with_member(take tree: json.Tree, name: Str, take value: json.Tree) -> json.Tree {
+  _ = tree.put(name, value)
+  tree
+}
+
+// It has a window and a mask, and so every name that the page writes for a recording.
+fn small_project() -> Project {
+  Project(recording_of([window_at(0, 0)]), [still_mask(pin_box, frames(0, 11))])
+}
+
+test "whichever name of a recording is spoiled, that one has the warning, and no other" {
+  sound = json.parse(entry_for(:api_key, small_project())).tree()
+  expect spoiled(sound).size > 100
+  for (tree, is_old) in spoiled(sound) {
+    work = read_between(tree.json()) else panic("it's JSON")
+    expect work.project(:refund) == edited(:refund) and work.project(:blank) == edited(:blank)
+    if is_old {
+      expect work.project(:api_key) == small_project() and damaged_samples(work).is_empty()
+    } else {
+      expect damaged_samples(work) == [Sample.api_key] and not work.edited.has(:api_key)
+      expect work.set_aside.map(raw => raw.json()) == [tree.json()]
+    }
+  }
+}
+
+test "however many recordings have work, none of its names can be spoiled without a warning" {
+  var sound = Work {}
+  for sample in Sample.all[..each(0, 1, 4)] { sound.edited[sample] = small_project() }
+  for (tree, is_old) in spoiled(json.parse(json.encode(sound)).tree()) {
+    // The page warns of a text that can't be read at all.
+    work = read_work(tree.json())
+    expect is_old == (work is some(found) and damaged_samples(found).is_empty())
+  }
 }
