@@ -40,7 +40,8 @@ Press `?` for the keyboard shortcuts.
 6. Damage to one recording's saved work never costs the work on another. That one opens as new, with
    a warning until it's edited, and its text stays in the browser's storage. If the saved text can't
    be told apart into recordings, they all have the warning, and the next edit sets all of it aside.
-   Damage that can't be traced to a recording warns on each one that has no saved work.
+   Damage that can't be traced to a recording warns on each one that has no saved work. If they all
+   have some, it warns on them all until the next edit.
 7. Changing the length never alters a frame that's kept. Every window and mask is where it was, to
    the pixel, and the same fields leak.
 8. Choosing a video size changes only the export. The recording and its masks stay as they were, and
@@ -53,6 +54,8 @@ Press `?` for the keyboard shortcuts.
 
 The owner has settled these:
 
+- Saved work is damaged if, at any depth, it has a name that no release of the page writes, or lacks
+  one that every release writes. What an earlier release saved opens as it was left.
 - A recording has 1 to 1,800 frames. Lengthening holds the last frame: each window and mask that was
   on then runs to the new end, standing still, and the others keep their ranges. Shortening leaves
   no range, keyframe or mark past the end, and adds keyframes only to something whose kept frames
@@ -136,6 +139,9 @@ The brief leaves these open, and they were decided so:
 - A browser has no lock on its storage. If two tabs save in the same instant, the later save can
   erase the earlier edit, even on another recording. The instant is a few hundredths of a second,
   or some tenths with megabytes of work or on a slow device.
+- Damage that changes a saved value to another that makes sense isn't noticed, such as a private
+  field's `true` turned to `false`. Nor is the loss of a whole item of a list, or of a window's
+  `marks`, which the first release didn't write.
 
 ## What's proved
 
@@ -186,7 +192,7 @@ draws a field, are only tested. Most of the code isn't proved never to stop with
 - **Setting damaged work aside loses no other recording's.** Once damaged work has been split into
   recordings, each that can be read is opened, and the text of each other one is kept (work.stet).
   The rest of rule 6 is only tested: noticing the damage, splitting the work and showing the
-  warning. Some damage goes unnoticed today, and can even untick a private field (REVIEWS.md).
+  warning. A test spoils each name that the page writes, in four ways.
 
 ## What's checked as it runs
 
@@ -197,9 +203,9 @@ draws a field, are only tested. Most of the code isn't proved never to stop with
   is a bug, and ends that edit with nothing changed. It's proved that no code gets round the second
   check (project.stet).
 - An edit to a mask is checked to keep its id, and one to the windows to keep their ids apart.
-- Each recording's saved work is checked as it's read, for its masks' boxes and frames, and any id
-  that two masks or two windows share. It counts as damaged if it fails, or if it was saved twice. A
-  window's size, and whether it runs past the end, aren't checked.
+- Each recording's saved work is checked as it's read, for its names, its masks' boxes and frames,
+  and any id that two masks or two windows share. It counts as damaged if it fails, or if it was
+  saved twice. A window's size, and whether it runs past the end, aren't checked.
 
 ## What's only tested
 

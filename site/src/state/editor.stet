@@ -104,7 +104,7 @@ fn save_oldest() {
   oldest = @unsaved.first() else return
   is_kept = @work.change(newest => {
     if newest.project(oldest.sample) != oldest.seen { return false }
-    newest.edited[oldest.sample] = oldest.changed
+    newest.set(oldest.sample, oldest.changed)
     true
   })
 

@@ -141,3 +141,21 @@ test "however many recordings have work, none of its names can be spoiled withou
     expect is_old == (work is some(found) and damaged_samples(found).is_empty())
   }
 }
+
+test "a stray name beside the recordings costs none of them, and is kept" {
+  sound = json.encode(read_between(`["spammer",1]`) else panic("it's JSON"))
+  work = read_work(sound.replace("set_aside", "set_asidf")) else panic("it's JSON")
+  expect work.edited.values() == [edited(:refund), edited(:blank)]
+  expect damaged_samples(work) == [Sample.api_key, Sample.spammer]
+  expect work.set_aside.map(raw => raw.json()) == [`{"set_asidf":[["spammer",1]]}`]
+}
+
+test "if every recording has work, a stray name warns on each until the next edit" {
+  entries = Sample.all.map(entry).join(",")
+  var work = read_work(`{"extra":1,"edited":[` + entries + "]}") else panic("it's JSON")
+  expect damaged_samples(work) == Sample.all and work.edited.size == 4
+  work.set(:blank, small_project())
+  expect damaged_samples(work).is_empty() and read_work(json.encode(work)) == work
+}
+
+expect read_work(`{"edited":[` + entry(:refund) + `],"edited":[]}`) is none
