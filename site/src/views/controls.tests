@@ -1,4 +1,5 @@
-import test_tabs { BrowserTab, css, open_tab, role }
+import test_tabs { BrowserTab, becomes_true, css, open_tab, role }
+import ../page { seek }
 
 with test_tabs
 
@@ -62,4 +63,67 @@ test "Add keyframe keeps a mask's or a window's position, wherever on it the pre
     tab.click("Undo")
     expect tab.is_disabled("Undo")
   }
+}
+
+// Entering any of these changes what the buttons say, or moves them.
+const typings: List<(Text, Text, Text, Text)> = [
+  ("Masks", "Phone mask", "Height", "60"),
+  ("Masks", "Phone mask", "First frame", "60"),
+  ("Masks", "Name mask", "Name", "A name that's long enough to take 2 lines"),
+  ("Recording", "Help desk", "Scroll", "30"),
+  ("Recording", "Help desk", "Last frame", "10"),
+]
+
+test "a press under the fields saves what it would have after Enter, whatever was typed" {
+  set_time_limit(120s)
+  (panel, owner, field, entry) = typings[each(0..typings.size)]
+  button = each("Add keyframe", "Remove keyframe", "Bring to front")
+  if button == "Bring to front" and panel == "Masks" { return }
+
+  var saved = List<Text?>()
+  for how in ["enter", "mouse", "finger"] {
+    tab = tab_editing(panel, owner, how == "finger", browser: how)
+    if button == "Remove keyframe" { tab.click("Add keyframe") }
+    tab.type(role(:field, field), entry)
+    if how != "enter" {
+      press(tab, button, 0.9, how == "finger")
+    } else {
+      // A position sets the keyframe itself, which leaves nothing to add.
+      tab.press("enter")
+      if tab.is_visible(button) { tab.click(button) }
+    }
+
+    expect button != "Add keyframe" or keyframes(tab).has("50")
+    saved.push(tab.stored(:unsent, "work"))
+  }
+
+  expect saved[0] is not none and saved[1] == saved[0]
+  expect saved[2] == saved[0]
+}
+
+test "Add keyframe removes none, though playback reaches one before it's let go" {
+  tab = tab_editing("Masks", "Name mask", false)
+  before = keyframes(tab)
+  is_by_key = each(false, true)
+  tab.click("Play")
+  if is_by_key {
+    tab.focus("Add keyframe")
+    tab.key_down("space")
+  } else {
+    tab.hover("Add keyframe")
+    tab.pointer_down()
+  }
+
+  expect becomes_true(1s, () => tab.is_visible("Remove keyframe"))
+  if is_by_key { tab.key_up("space") } else { tab.pointer_up() }
+  expect keyframes(tab).size == before.size + 1 and before.all(frame => keyframes(tab).has(frame))
+}
+
+test "a length that's typed leaves no keyframe or mark past the end, whatever is pressed" {
+  tab = tab_editing("Recording", "Help desk", false)
+  seek(tab, 290)
+  tab.type("Length", "280")
+  press(tab, each("Add keyframe", "Bring to front"), 0.5, each(false, true))
+  expect tab.value("Length") == "280"
+  expect tab.texts(css(".keyframes button")).all(label => (label.to_int() else 0) < 280)
 }
