@@ -51,6 +51,8 @@ Press `?` for the keyboard shortcuts.
 10. An edit in one tab never erases what another tab has saved, however long it takes. If that tab
     has changed the same recording meanwhile, its change stays, and the edit is refused with a
     message. The one exception is two saves in the same instant, under Limits.
+11. Pressing *Add keyframe* never removes a keyframe or loses what was typed. What was typed counts
+    first, and then the button does what it said when it was pressed, on that frame.
 
 The owner has settled these:
 

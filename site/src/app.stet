@@ -3,6 +3,7 @@ import widgets/dialog
 import widgets/toasts
 import widgets/tooltips
 import ./state/keys
+import ./views/controls { leave_field }
 import ./views/header { Header }
 import ./views/length_field
 import ./views/sidebar { Sidebar }
@@ -13,9 +14,7 @@ import ./views/transport { Transport }
 // A press on the stage or the timeline may take away the field that's being typed in. A mouse
 // leaves the field first, which enters what's in it, but a finger doesn't.
 fn leave_field_at_press(area: HTMLElement) {
-  area.on_pointerdown(_ => {
-    if document.active_element?.as<HTMLInputElement>() is some(field) { field.blur() }
-  }, capture: true)
+  area.on_pointerdown(_ => leave_field(), capture: true)
 
   // If that brought up a question, the press would never hear its release, so it mustn't begin.
   area.on_pointerdown(press => {

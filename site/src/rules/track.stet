@@ -62,10 +62,6 @@ pub fn Track.remove(edit self, frame: Int) {
   if @keys.size > 1 { _ = @keys.remove(at) }
 }
 
-pub fn Track.toggle(edit self, frame: Frame, take value: T) {
-  if @has_key(frame) { @remove(frame) } else { @set(frame, value) }
-}
-
 // Drops the keyframes after a frame. If that's all of them, the first is moved to that frame.
 pub fn Track.up_to<T: Copy>(self, last: Frame) -> Track<T> {
   kept = @keys.filter(key => key.frame <= last)

@@ -1,4 +1,5 @@
 // Small controls that several parts of the page share.
+import browser
 import icons { Icon }
 import ../state/playhead
 import ../rules/span { Frame, Span }
@@ -43,11 +44,43 @@ pub view SpanFields(span: Span, on.set: Span) {
   </div>
 }
 
-// A button for each keyframe, and one to add or remove the keyframe at the playhead.
-pub view Keyframes(frames: [Frame], on.toggle) {
-  is_on_key = frames.has(playhead.frame)
+// This enters what has been typed in it.
+pub fn leave_field() {
+  if document.active_element?.as<HTMLInputElement>() is some(field) { field.blur() }
+}
 
-  <div class="keyframes" role="group" aria-label="Keyframes">
+// Entering what's been typed may move a group's buttons from under the press. So the field keeps
+// the focus until the click has found its button, and is left just before that button hears it.
+fn leave_field_at_click(group: HTMLElement) {
+  group.on_mousedown(press => {
+    is_typing = document.active_element?.as<HTMLInputElement>() is not none
+    if is_typing { press.prevent_default() }
+  })
+
+  group.on_click(_ => leave_field(), capture: true)
+}
+
+pub view FrameButtons(children: view(), ...div) {
+  <div class="keyframes" role="group" on.mount={leave_field_at_click(element)} ...>children()</div>
+}
+
+data KeyframeOffer { frame: Frame, is_removal: Bool }
+
+// A button for each keyframe, and one to add or remove the keyframe at the playhead.
+pub view Keyframes(frames: [Frame], on.add: Frame, on.remove: Frame) {
+  live offer = KeyframeOffer { frame: playhead.frame, is_removal: frames.has(playhead.frame) }
+
+  // The button does what it said when it was pressed, which typing or playback may since have
+  // changed. A length that was typed may even have taken the frame away.
+  var pressed: KeyframeOffer? = none
+
+  fn accept_offer() {
+    accepted = @pressed.take() else @offer
+    if accepted.frame > playhead.last_frame { return }
+    if accepted.is_removal { on.remove(accepted.frame) } else { on.add(accepted.frame) }
+  }
+
+  <FrameButtons aria-label="Keyframes">
     for frame in frames {
       <button
         class="small"
@@ -58,9 +91,15 @@ pub view Keyframes(frames: [Frame], on.toggle) {
         <Icon name={icons.diamond}/>"{frame}"
       </button>
     }
-    <button class="small ghost" disabled={is_on_key and frames.size == 1} on.click={on.toggle()}>
-      <Icon name={if is_on_key { icons.diamond_minus } else { icons.diamond_plus }}/>
-      if is_on_key { "Remove keyframe" } else { "Add keyframe" }
+    <button
+      class="small ghost"
+      disabled={@offer.is_removal and frames.size == 1}
+      on.pointerdown={@pressed = @offer}
+      on.keydown={if event.key is " " | "Enter" { @pressed = @offer }}
+      on.click={accept_offer()}
+    >
+      <Icon name={if @offer.is_removal { icons.diamond_minus } else { icons.diamond_plus }}/>
+      if @offer.is_removal { "Remove keyframe" } else { "Add keyframe" }
     </button>
-  </div>
+  </FrameButtons>
 }

@@ -54,7 +54,8 @@ view MaskDetail(mask: Mask, frame: Int) {
     <BoxFields key={frame} box={mask.box_at(frame)}/>
     <Keyframes
       frames={mask.path.frames()}
-      on.toggle={masks.change(it => it.path.toggle(frame, mask.box_at(frame)))}
+      on.add={masks.change(it => it.path.set(value, it.box_at(value)))}
+      on.remove={masks.change(it => it.path.remove(value))}
     />
   </div>
 }

@@ -10,7 +10,7 @@ import ../state/editor
 import ../state/playhead
 import ../state/selection
 import ../state/windows
-import ./controls { IconButton, Keyframes, NumberField, SpanFields }
+import ./controls { FrameButtons, IconButton, Keyframes, NumberField, SpanFields }
 import ./length_field { LengthField }
 import ./rows { Rows }
 
@@ -72,7 +72,8 @@ view WindowDetail(window: MockWindow, frame: Frame) {
     <PoseFields key={frame} pose={pose} max_scroll={window.max_scroll()}/>
     <Keyframes
       frames={window.path.frames()}
-      on.toggle={windows.change(it => it.path.toggle(frame, pose))}
+      on.add={windows.change(it => it.path.set(value, it.pose_at(value)))}
+      on.remove={windows.change(it => it.path.remove(value))}
     />
     <Marks marks={window.marks} frame={frame}/>
     <h3>"Rows"</h3>
@@ -129,7 +130,7 @@ view PoseFields(pose: Pose, max_scroll: Int) {
 
 // The frames on which the window comes to the front, and a button to add the playhead's.
 view Marks(marks: [Frame], frame: Frame) {
-  <div class="keyframes" role="group" aria-label="Marks" tabindex="-1">
+  <FrameButtons aria-label="Marks" tabindex="-1">
     for i, mark in marks key i {
       <span class="mark">
         <button
@@ -151,5 +152,5 @@ view Marks(marks: [Frame], frame: Frame) {
     <button class="small ghost" on.click={windows.change(it => it.bring_to_front(frame))}>
       <Icon name={icons.bring_to_front}/>"Bring to front"
     </button>
-  </div>
+  </FrameButtons>
 }
