@@ -1,0 +1,49 @@
+// Getting round the page on a phone, where a swipe on the picture draws and doesn't scroll.
+import test_tabs { BrowserTab, css, open_blank_tab }
+import ./page { mask_count }
+
+with test_tabs
+
+fn open_phone(width: Int, height: Int) -> BrowserTab {
+  tab = open_blank_tab()
+  tab.add_touch_screen()
+  tab.resize(width, height)
+  tab.visit("/")
+  tab
+}
+
+fn scrolled(tab: BrowserTab) -> F64 { -tab.bounding_box(css(".app")).y }
+
+// The point is on the phone's screen, and the finger moves down from it.
+fn swipe(tab: BrowserTab, x: F64, y: F64, down: F64) {
+  from = y + scrolled(tab)
+  tab.finger_down(css(".app"), x, from)
+  tab.finger_move(css(".app"), x, from + down)
+  tab.finger_up()
+}
+
+fn is_in_sight(tab: BrowserTab, target: Str, height: Int) -> Bool {
+  0.0 <= tab.bounding_box(target).y < F64(height)
+}
+
+test "on a phone on its side, swipes reach the leaks and Undo, and the picture still draws" {
+  set_time_limit(120s)
+  (width, height) = each((844, 390), (667, 375))
+  tab = open_phone(width, height)
+
+  // A small scroll used to leave nothing but the picture.
+  tab.scroll_by(css("header"), 0.0, each(49.0, 69.0, 112.0))
+  for (target, down) in [(css(".leaks"), -150.0), ("Undo", 150.0)] {
+    for _ in 0..10 {
+      if not is_in_sight(tab, target, height) { swipe(tab, 22.0, 190.0, down) }
+    }
+
+    expect is_in_sight(tab, target, height)
+  }
+
+  expect mask_count(tab) == 5 and tab.is_disabled("Undo")
+  tab.finger_down(css("#screen"), 600.0, 350.0)
+  tab.finger_move(css("#screen"), 700.0, 420.0)
+  tab.finger_up()
+  expect mask_count(tab) == 6
+}
