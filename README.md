@@ -53,6 +53,8 @@ Press `?` for the keyboard shortcuts.
     message. The one exception is two saves in the same instant, under Limits.
 11. Pressing *Add keyframe* never removes a keyframe or loses what was typed. What was typed counts
     first, and then the button does what it said when it was pressed, on that frame.
+12. On a phone of any size, wherever the page is scrolled to, a strip at least 44 pixels across
+    scrolls it and edits nothing. The picture and the timeline shrink to leave room for that.
 
 The owner has settled these:
 

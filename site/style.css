@@ -69,4 +69,8 @@
 
 @media (width < 900px) {
   .app, .app > main { display: block; height: auto; }
+
+  /* A swipe on the picture draws, and one on the timeline may only scroll its lanes. At this height,
+     either leaves 44 pixels above or below it to scroll the page by, wherever the page is. */
+  .app { --tallest-part: calc(100svh - 2 * 44px); }
 }

@@ -26,6 +26,6 @@
 .off, .route { stroke-dasharray: 3 4; }
 
 @media (width < 900px) {
-  .stage { aspect-ratio: 16 / 9; }
-  #screen { width: 100cqw; }
+  .stage { width: 100%; max-height: var(--tallest-part); aspect-ratio: 16 / 9; }
+  #screen { width: min(100cqw, var(--tallest-part) * 16 / 9); }
 }

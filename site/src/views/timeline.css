@@ -53,6 +53,6 @@
 }
 
 @media (width < 900px) {
-  .timeline { height: auto; max-height: 290px; }
+  .timeline { height: auto; max-height: min(290px, var(--tallest-part)); }
   .legend, .tick:nth-of-type(even) { display: none; }
 }
