@@ -24,6 +24,15 @@ HAS_WARNING = """document.querySelector(".unreadable, .toast[data-kind=warning]"
 ADD_MASK = """document.querySelector(".app").dispatchEvent(
     new KeyboardEvent("keydown", { key: "m", code: "KeyM", bubbles: true }))"""
 
+# The milliseconds from the press until the page has been drawn again.
+FIX_ALL = """(async () => {
+    const start = performance.now();
+    [...document.querySelectorAll("button")].find(it => it.textContent == "Fix all").click();
+    while (!document.querySelector(".verdict.safe")) await new Promise(requestAnimationFrame);
+    await new Promise(done => requestAnimationFrame(() => setTimeout(done)));
+    return performance.now() - start;
+})()"""
+
 
 def button(label):
     return f"""[...document.querySelectorAll("button")]

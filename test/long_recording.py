@@ -8,19 +8,9 @@ import random
 import tempfile
 import time
 
-from chromium import browser_that_crashes, serve_site
+from chromium import FIX_ALL, VERDICT, browser_that_crashes, serve_site
 
 WHOLE = {"first": 0, "last": 1799}
-VERDICT = """document.querySelector(".verdict p")?.textContent"""
-
-# The milliseconds from the press until the page has been drawn again.
-FIX_ALL = """(async () => {
-    const start = performance.now();
-    [...document.querySelectorAll("button")].find(it => it.textContent == "Fix all").click();
-    while (!document.querySelector(".verdict.safe")) await new Promise(requestAnimationFrame);
-    await new Promise(done => requestAnimationFrame(() => setTimeout(done)));
-    return performance.now() - start;
-})()"""
 
 # The end of the file that's downloaded, for a format and a size.
 EXPORT = """(async (format, size) => {

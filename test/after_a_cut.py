@@ -1,0 +1,66 @@
+#!/usr/bin/env python3
+"""Times Fix all in the built page, before and after a change of length has added keyframes."""
+import json
+
+import cut_recording
+from chromium import COUNT_LEAKS, COUNT_MASKS, FIX_ALL, VERDICT, WORK_KEY, serve_site, tab_with_work
+
+# The owner's machine took 1.4 seconds before the change, and has to take under five after it. A
+# faster one could meet the five and still be too slow for that.
+MOST_SLOWDOWN = 5 / 1.4
+
+
+def saved_masks(tab):
+    work = json.loads(tab.run(f"localStorage.getItem('{WORK_KEY}')"))
+    return {mask["id"]: mask for mask in work["edited"][0][1]["masks"]}
+
+
+def boxes(mask):
+    """Its left, top, right and bottom on each frame from its first keyframe to its last."""
+    keys = [(key["frame"], key["value"]) for key in mask["path"]["keys"]]
+    for (first, start), (last, end) in zip(keys, keys[1:]):
+        for frame in range(first, last + (last == keys[-1][0])):
+            yield [
+                start[edge] + sign * (sign * (end[edge] - start[edge]) * (frame - first) // (last - first))
+                for edge, sign in [("left", 1), ("top", 1), ("right", -1), ("bottom", -1)]
+            ]
+
+
+def fix_all(tab):
+    """Returns the processor's seconds, which other programs hardly change."""
+    def busy_time():
+        metrics = tab.call("Performance.getMetrics")["metrics"]
+        return next(metric["value"] for metric in metrics if metric["name"] == "TaskDuration")
+
+    tab.call("Performance.enable", timeDomain="threadTicks")
+    leaks, start = tab.run(COUNT_LEAKS), busy_time()
+    seconds = tab.run(FIX_ALL) / 1000
+    busy = busy_time() - start
+    print(f"Fix all closed {leaks} leaks in {seconds:.2f} s, and was busy for {busy:.2f} s")
+    assert seconds < 5
+    tab.expect(f"document.body.textContent.includes('Closed {leaks} leaks.')", True)
+    tab.expect(VERDICT, "20 of 20 fields safe on all 1800 frames")
+    return busy
+
+
+def check_the_long_recording(address):
+    with tab_with_work(address, cut_recording.saved_work()) as tab:
+        uncut = fix_all(tab)
+
+    with cut_recording.tab_with_cut_recording(address) as tab:
+        before = saved_masks(tab)
+        assert fix_all(tab) < MOST_SLOWDOWN * uncut
+        after = saved_masks(tab)
+        for id, mask in before.items():
+            assert after[id]["span"] == mask["span"]
+            # The last keyframes are on frame 1798 or 1799, after which a mask stands still.
+            old, new = (list(boxes(it)) for it in [mask, after[id]])
+            for was, now in zip((old + old[-1:])[:1800], (new + new[-1:])[:1800], strict=True):
+                assert now[0] <= was[0] and now[1] <= was[1] and now[2] >= was[2] and now[3] >= was[3]
+
+        tab.press("Undo")
+        tab.expect(COUNT_LEAKS, 144)
+        assert tab.run(COUNT_MASKS) == 20
+
+
+check_the_long_recording(serve_site())
