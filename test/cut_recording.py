@@ -2,7 +2,7 @@
 import contextlib
 import json
 
-from chromium import COUNT_LEAKS, COUNT_MASKS, VERDICT, entering, tab_with_work
+from chromium import COUNT_LEAKS, COUNT_MASKS, WORK_KEY, entering, tab_with_work
 
 WHOLE = {"first": 0, "last": 1799}
 
@@ -33,11 +33,11 @@ def box(left, top):
 
 
 def cut_and_restore(tab):
-    """Sets the length to 1799 and back, which adds the keyframes."""
+    """Sets the length to 1799 and back, which adds the keyframes, and waits for each save."""
     tab.press("Recording")
     for frames in [1799, 1800]:
         tab.run(entering("Length", frames))
-        tab.expect(f"{VERDICT}.endsWith('on all {frames} frames')", True)
+        tab.expect(f"""localStorage.getItem('{WORK_KEY}').includes('"frames":{frames},')""", True)
     tab.press("Leaks")
 
 
