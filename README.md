@@ -146,6 +146,12 @@ The brief leaves these open, and they were decided so:
 - Damage that changes a saved value to another that makes sense isn't noticed, such as a private
   field's `true` turned to `false`. Nor is the loss of a whole item of a list, or of a window's
   `marks`, which the first release didn't write.
+- *Fix all* can take over five seconds, and the page is frozen meanwhile. These kinds of recording
+  are known to, or come close. The times are for 1,800 frames, on a machine where twenty fields take
+  under two seconds after a change of length, and another has been three times slower.
+  - Hundreds of masks: 4 seconds for 180 fields with a mask each, and 9 for 360.
+  - Thousands of leaks: 4 to 5 seconds for six windows with 300 to 600 keyframes each.
+  - Forty or more moving masks after a change of length: 3.5 seconds for forty.
 
 ## What's proved
 
@@ -224,8 +230,8 @@ draws a field, are only tested. Most of the code isn't proved never to stop with
   have to be just those that the audit calls exposed, with and without marks.
 - That a long title or label is cut short, and a value's letters stay in its box, by screenshots.
 - That *Fix all* takes under five seconds on 1,800 frames with six busy windows and twenty private
-  fields. test/long_recording.py times two such recordings, at a second or two. Others have taken up
-  to 16 seconds (REVIEWS.md).
+  fields, before and after a change of length. test/long_recording.py and test/after_a_cut.py time
+  six such recordings, at under two seconds. Slower kinds are under Limits.
 - That a fix adds few keyframes, that proposals are ranked well, and that *Fix all* adds no more
   than accepting each best proposal in turn would.
 - The pixel counts.

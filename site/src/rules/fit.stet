@@ -1,5 +1,5 @@
 // Adds a few keyframes to a path, so that it encloses a given box on each of some frames.
-import ./mask { box_on }
+import ./mask { box_on, box_stays }
 import ./rect { KeyRect, Rect }
 import ./track { Track }
 
@@ -72,22 +72,67 @@ pub fn fit(start: Track<KeyRect>, targets: [Target]) -> Track<KeyRect> {
   claim terminates
 
   var path = copy start
-  while worst_miss(path, targets) is some(target) {
+  var misses = targets.map(target => target.miss(path))
+  while worst(misses) is some(at) {
+    invariant are_the_misses(misses, targets, path)
+
     // A keyframe settles its target for good.
     decreases targets.count(other => not other.is_settled_by(path))
 
-    path.set(target.frame, target.ideal)
+    settle(edit path, edit misses, targets, at)
   }
 
   // A later keyframe often makes an earlier one needless.
   added = path.keys.filter(key => not start.has_key(key.frame))
-  for key in added {
-    var simpler = copy path
-    simpler.remove(key.frame)
-    if worst_miss(simpler, targets) is none { path = simpler }
+  for key in added { remove_if_needless(edit path, key.frame, targets) }
+  path
+}
+
+// Sets a keyframe on a target. Only the targets up to the keyframes next to it are measured again,
+// since a path may have one on most frames, and be given hundreds more.
+fn settle(edit path: Track<KeyRect>, edit misses: List<Int>, targets: [Target], at: Size) {
+  proved require at < targets.size and are_the_misses(misses, targets, path)
+  claim are_the_misses(misses, targets, path)
+  claim targets[at].is_settled_by(path) and path.differs_only_on(targets[at].frame, old path)
+
+  frame = targets[at].frame
+  path.set(frame, targets[at].ideal)
+  (after, before) = path.neighbors(frame)
+  prove every target in targets {
+    after < target.frame < before or box_on(path, target.frame) == box_on(old path, target.frame)
+  } by {
+    if not (after < target.frame < before) { box_stays(path, old path, frame, target.frame) }
   }
 
-  path
+  for i, target in targets {
+    if after < target.frame < before { misses[i] = target.miss(path) }
+  }
+}
+
+fn remove_if_needless(edit path: Track<KeyRect>, frame: Int, targets: [Target]) {
+  claim every target in targets {
+    if target.is_met_by(old path) { target.is_met_by(path) }
+  }
+
+  claim every key in path.keys { (old path).has_key(key.frame) }
+  claim path.differs_only_on(frame, old path)
+
+  var simpler = copy path
+  simpler.remove(frame)
+  (after, before) = path.neighbors(frame)
+  prove every target in targets {
+    after < target.frame < before or box_on(path, target.frame) == box_on(simpler, target.frame)
+  } by {
+    if not (after < target.frame < before) { box_stays(path, simpler, frame, target.frame) }
+  }
+
+  is_needed = targets.any(target => after < target.frame < before and target.miss(simpler) > 0)
+  if not is_needed { path = simpler }
+}
+
+spec fn are_the_misses(misses: [Int], targets: [Target], path: Track<KeyRect>) -> Bool {
+  misses.size == targets.size
+    and (every at, target in targets { target.is_missed_by(misses[at], path) })
 }
 
 pub spec fn Target.is_met_by(self, path: Track<KeyRect>) -> Bool {
@@ -99,22 +144,24 @@ spec fn Target.is_settled_by(self, path: Track<KeyRect>) -> Bool {
   any key in path.keys { key.frame == @frame and key.value == @ideal }
 }
 
-fn worst_miss(path: Track<KeyRect>, targets: [Target]) -> Target? {
-  claim if result is some(missed) { targets.has(missed) and not missed.is_settled_by(path) }
-  claim if result is none {
-    every target in targets { target.is_met_by(path) }
-  }
+// What `fit` needs of a measure of how far a path misses.
+spec fn Target.is_missed_by(self, miss: Int, path: Track<KeyRect>) -> Bool {
+  if miss <= 0 { @is_met_by(path) } else { not @is_settled_by(path) }
+}
 
-  var worst: Target? = none
-  var farthest = 0
-  for target in targets {
-    box = box_on(path, target.frame)
-    gap = distance(box, target.ideal)
-    is_missed = gap > target.slack or not box.encloses(target.needed)
-    if is_missed and (worst is none or gap > farthest) { (worst, farthest) = (target, gap) }
-  }
+// How far the path is from the ideal, or 0 if it meets the target.
+fn Target.miss(self, path: Track<KeyRect>) -> Int {
+  claim @is_missed_by(result, path)
 
-  worst
+  box = box_on(path, @frame)
+  gap = distance(box, @ideal)
+  if gap > @slack or not box.encloses(@needed) { gap } else { 0 }
+}
+
+// The position of the first of the greatest, unless they're all 0.
+fn worst(misses: [Int]) -> Size? {
+  greatest = try misses.max()
+  if greatest > 0 { misses.find(greatest) } else { none }
 }
 
 fn distance(a: Rect, b: Rect) -> Int {

@@ -58,6 +58,22 @@ pub fn box_on(path: Track<KeyRect>, frame: Int) -> KeyRect {
   glide(path.keys[from], path.keys[to], frame)
 }
 
+// Setting or removing a keyframe moves no box beyond the keyframes next to it.
+pub proof fn box_stays(one: Track<KeyRect>, other: Track<KeyRect>, changed: Int, frame: Int) {
+  require one.differs_only_on(changed, other) and one.has_key_on_the_way(frame, changed)
+  claim box_on(one, frame) == box_on(other, frame)
+
+  (from, to) = one.around(frame)
+  (other_from, other_to) = other.around(frame)
+  prove one.keys[from].frame != changed and one.keys[to].frame != changed
+  prove other.has_key_on_the_way(frame, changed)
+  prove other.keys[other_from].frame != changed and other.keys[other_to].frame != changed
+  prove other.holds(one.keys[from]) and other.holds(one.keys[to])
+  prove one.holds(other.keys[other_from]) and one.holds(other.keys[other_to])
+  prove identical(one.keys[from], other.keys[other_from])
+  prove identical(one.keys[to], other.keys[other_to])
+}
+
 pub spec fn Mask.covers(self, frame: Int, pixel: Pixel) -> Bool {
   @span.has(frame) and @box_at(frame).has(pixel)
 }

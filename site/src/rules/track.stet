@@ -18,7 +18,27 @@ pub fn Track.new<T>(frame: Frame, take value: T) -> Track<T> {
 }
 
 pub fn Track.frames(self) -> List<Frame> { @keys.map(key => key.frame) }
-pub fn Track.has_key(self, frame: Int) -> Bool { @keys.any(key => key.frame == frame) }
+
+pub fn Track.has_key(self, frame: Int) -> Bool {
+  claim result == @keys.any(key => key.frame == frame)
+
+  @keys[@around(frame).0].frame == frame
+}
+
+// The frames of the nearest other keyframes on each side of a frame, or numbers that are beyond any
+// frame. A keyframe on that frame bears only on those between the two.
+pub fn Track.neighbors(self, frame: Int) -> (Int, Int) {
+  claim every other: Size {
+    result.0 < other < result.1 or @has_key_on_the_way(other, frame)
+  }
+
+  earlier = @keys.partition_point(key => key.frame < frame)
+  later = @keys.partition_point(key => key.frame <= frame)
+  (
+    if earlier > 0 { Int(@keys[earlier - 1].frame) } else { -1 },
+    if later < @keys.size { Int(@keys[later].frame) } else { Int.max_value() },
+  )
+}
 
 // The positions of the keyframes on each side of a frame. They're the same on a keyframe, and also
 // before the first and after the last, where a track stands still.
@@ -66,6 +86,11 @@ pub fn Track.remove(edit self, frame: Int) {
 pub fn Track.up_to<T: Copy>(self, last: Frame) -> Track<T> {
   kept = @keys.filter(key => key.frame <= last)
   if kept.is_empty() { Track(last, @keys[0].value) } else { Track { keys: kept } }
+}
+
+// It has a keyframe on `from`, or between there and `to`.
+pub spec fn Track.has_key_on_the_way(self, from: Int, to: Int) -> Bool {
+  any key in @keys { from <= key.frame < to or to < key.frame <= from }
 }
 
 pub spec fn Track.holds(self, key: Keyframe<T>) -> Bool {
