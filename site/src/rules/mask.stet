@@ -65,11 +65,6 @@ pub proof fn box_stays(one: Track<KeyRect>, other: Track<KeyRect>, changed: Int,
 
   (from, to) = one.around(frame)
   (other_from, other_to) = other.around(frame)
-  prove one.keys[from].frame != changed and one.keys[to].frame != changed
-  prove other.has_key_on_the_way(frame, changed)
-  prove other.keys[other_from].frame != changed and other.keys[other_to].frame != changed
-  prove other.holds(one.keys[from]) and other.holds(one.keys[to])
-  prove one.holds(other.keys[other_from]) and one.holds(other.keys[other_to])
   prove identical(one.keys[from], other.keys[other_from])
   prove identical(one.keys[to], other.keys[other_to])
 }
