@@ -9,7 +9,7 @@ been tried only in Chromium.
 
     stet run --watch      # serves the page, and prints its address
     stet test             # runs the tests
-    stet test --scripts   # also compares screenshots, times Fix all and kills a browser, by Python 3
+    stet test --scripts   # also compares screenshots, times Fix all and races two tabs, by Python 3
     stet prove            # proves the claims
 
 ## Using it
@@ -73,7 +73,8 @@ The owner has settled these:
   1 to 40 characters, and a value up to 80. No two windows may be given one title.
 - A new row comes last, and starts private, with a stand-in value. A row with no value is a heading,
   and can't be private. Emptying a private value is refused.
-- A refusal says why, and changes nothing. A number outside its limits becomes the nearest limit.
+- A refusal says why, and changes nothing. A number outside its limits becomes the nearest limit,
+  if it can be read.
 - Editing a window's title, size or rows changes no mask and no keyframe, even if that leaves it
   scrolled past its last row.
 - In the picture, a long title or label is cut short, and a value's letters stay inside its box.
@@ -152,6 +153,13 @@ The brief leaves these open, and they were decided so:
   - Hundreds of masks: 4 seconds for 180 fields with a mask each, and 9 for 360.
   - Thousands of leaks: 4 to 5 seconds for six windows with 300 to 600 keyframes each.
   - Forty or more moving masks after a change of length: 3.5 seconds for forty.
+- The JSON's `holds` are the boxes that were checked. A tool that blends its keyframes instead can
+  bare the edge of a safe field, and neither the file nor the dialog warns of that.
+- A cut can make the work too large to save. The page says so, and until there's room no recording's
+  edits are saved.
+- The limits of 8 and 2 pixels are for each fix, and may add up in *Fix all*.
+- An open card with very many keyframes may cover the others until it's closed.
+- A number that's too long to read, or isn't written in plain digits, may be refused with a message.
 
 ## What's proved
 
@@ -241,9 +249,10 @@ draws a field, are only tested. Most of the code isn't proved never to stop with
 - That at 960 by 540 each file is byte for byte what it was, by digests of the refund sample's. That
   the dialog exports for the size in its fields, and that choosing one changes nothing else.
 - All that the page does: showing the verdict and the list of leaks, naming and downloading a file,
-  drawing, dragging, keys, Undo, starting over, saving, sharing work between tabs, and reading work
-  that the first release saved. test/crash.py kills Chromium, and finds the work again.
-  test/two_tabs.py and test/busy_tab.py save in one real tab while another is busy with an edit.
+  drawing, dragging, keys, Undo, starting over, saving, sharing work between tabs, reading work that
+  the first release saved, a press after typing, and scrolling on an emulated phone. So rules 10 to
+  12 are only tested. test/crash.py kills Chromium, and finds the work again. test/two_tabs.py and
+  test/busy_tab.py save in one real tab while another is busy with an edit.
 
 ## The code
 

@@ -1,5 +1,7 @@
 # Reviews
 
+Bugs 1 to 5 below have been fixed, and README.md has the answers to the five questions under Limits.
+
 ## 2027-01-08, at 3775a5a
 
 I drove the built page in Chromium, by mouse, keys and an emulated phone. Two bugs turned up.
