@@ -97,13 +97,13 @@ def try_edit(busy, other, steps, script, sample, meanwhile=lambda: None):
 with tab_with_work(serve_site(FilesAndHold), NO_WORK) as busy:
     other = busy.open_another()
     busy.call("Page.bringToFront")
+    press_key = lambda: busy.send("Input.dispatchKeyEvent", type="keyDown", key="m", code="KeyM")
     for sample in TITLES:
         for name, (steps, edit) in EDITS.items():
             print(f"{name} takes long, while the other tab edits {sample}")
             try_edit(busy, other, steps, f"{HOLD}; {edit}", sample)
 
         print(f"a key is pressed in a tab that's held up, while the other edits {sample}")
-        press_key = lambda: busy.send("Input.dispatchKeyEvent", type="keyDown", key="m", code="KeyM")
         try_edit(busy, other, [], HOLD, sample, meanwhile=press_key)
 
     print("an edit takes long to draw, while the other tab edits api_key")
@@ -111,18 +111,29 @@ with tab_with_work(serve_site(FilesAndHold), NO_WORK) as busy:
 
     print("a quick edit outlasts a reload that follows at once")
     count = busy.run(COUNT_MASKS)
-    busy.reload(after=ADD_MASK)
+    busy.press("Masks")
+    busy.reload(after=f"{button('Add mask')}.click()")
     assert busy.run(COUNT_MASKS) == count + 1
 
     print("a tab that's left straight after it was held up asks first, and erases nothing")
     leave = 'window.asks = !dispatchEvent(new Event("beforeunload", { cancelable: true }))'
     other.choose(TITLES["api_key"])
-    with held_up(busy, f"{ADD_MASK}; {HOLD}; {leave}"):
+    busy.press("Masks")
+    with held_up(busy, f"{button('Add mask')}.click(); {HOLD}; {leave}"):
         kept = add_mask(other, "api_key")
         time.sleep(0.2)
     assert busy.run("window.asks")
     other.expect(f"JSON.parse({saved('refund')}).masks.length", count + 2)
     assert other.run(saved("api_key")) == kept
+
+    print("so does one whose key was pressed while it was held up")
+    busy.run(f"addEventListener('keydown', () => {{ {leave} }}, {{ once: true }}); window.asks = false")
+    with held_up(busy, HOLD):
+        press_key()
+        kept = add_mask(other, "api_key")
+        time.sleep(0.2)
+    other.expect(f"JSON.parse({saved('refund')}).masks.length", count + 3)
+    assert busy.run("window.asks") and other.run(saved("api_key")) == kept
 
     print("an edit is saved while a recording plays, however slow its frames are")
     busy.press("Play")

@@ -34,8 +34,10 @@ var dragged: Project? = none
 var history = undo.History<Project>.new(max_steps: 200)
 
 // An edit shows at once, and is saved a moment later. `seen` is the project that it was made on.
-data Unsaved { sample: Sample, seen: Project, changed: Project, began: MonotonicTime, news: Text? }
+data Unsaved { sample: Sample, seen: Project, changed: Project, asked_at: F64, news: Text? }
 
+// When a key or a pointer was last pressed, in milliseconds. A frozen tab hears of it much later.
+var pressed_at = 0.0
 var unsaved = List<Unsaved>()
 pub live is_saving = not @unsaved.is_empty()
 
@@ -56,10 +58,10 @@ pub live can_redo = @history.can_redo()
 // The project as this tab last left it, which is the one that Undo goes back from.
 var last_known = @settled
 
-fn settle(changed: Project, began: MonotonicTime, news: Text? = none) {
+fn settle(changed: Project, news: Text? = none) {
   // Any change ends a drag, which was begun on a project that's no longer there.
   cancel_drag()
-  @unsaved.push(Unsaved { sample: @sample, seen: @settled, changed, began, news })
+  @unsaved.push(Unsaved { sample: @sample, seen: @settled, changed, asked_at: @pressed_at, news })
   @last_known = changed
   save_in_turn()
 }
@@ -86,12 +88,16 @@ fn catch_up() {
   }
 }
 
-// A tab that's leaving can't wait. It saves what was done just now, but if it has been busy since,
+// A tab that's leaving can't wait. It saves what was asked for just now. If it has been busy since,
 // it may have missed another's save, so the browser asks.
 task save_before_leaving {
+  // A key that's pressed with nothing focused is sent again as a copy, which has a later time.
+  window.on_keydown(press => if press.is_trusted { @pressed_at = press.time_stamp }, capture: true)
+  window.on_pointerup(press => @pressed_at = press.time_stamp, capture: true)
+  window.on_click(press => @pressed_at = press.time_stamp, capture: true)
   window.on_beforeunload(leaving => {
     oldest = @unsaved.first() else return
-    if Clock.monotonic() - oldest.began > 100ms { return leaving.prevent_default() }
+    if leaving.time_stamp - oldest.asked_at > 100.0 { return leaving.prevent_default() }
     while @is_saving { save_oldest() }
   })
 
@@ -145,22 +151,21 @@ pub fn start_over() {
 
 // Makes a change as one step of Undo. `news` is shown once it's saved, unless it's dropped.
 pub fn change(make_change: fn(edit Project), news: Text? = none) {
-  began = Clock.monotonic()
   var changed = copy @settled
   make_change(edit changed)
   if changed == @settled { return }
   @history.record(@settled)
-  settle(changed, began, news: news)
+  settle(changed, news: news)
 }
 
 pub fn undo_step() {
   var restored = copy @settled
-  if @history.undo(edit restored) { settle(restored, Clock.monotonic()) }
+  if @history.undo(edit restored) { settle(restored) }
 }
 
 pub fn redo_step() {
   var restored = copy @settled
-  if @history.redo(edit restored) { settle(restored, Clock.monotonic()) }
+  if @history.redo(edit restored) { settle(restored) }
 }
 
 pub fn begin_drag() { @dragged = @settled }
