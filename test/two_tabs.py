@@ -18,7 +18,7 @@ def says_closed(count):
 
 @contextlib.contextmanager
 def during_fix_all(tab):
-    tab.call("Emulation.setCPUThrottlingRate", rate=4)
+    tab.call("Emulation.setCPUThrottlingRate", rate=3)
     tab.send("Runtime.evaluate", expression=f"{button('Fix all')}.click(); window.endedAt = Date.now()")
     time.sleep(0.2)
     yield
@@ -44,15 +44,19 @@ def work_on_another_recording_is_kept(address):
             second.press(label)
             second.expect(COUNT_MASKS, count)
         time.sleep(1)
+        expect_both_kept(first, second)
 
-        for _ in range(2):
-            assert (first.run(COUNT_LEAKS), second.run(COUNT_MASKS)) == (0, 2)
-            assert not first.run(HAS_WARNING) and not second.run(HAS_WARNING)
-            # A tab opens on the recording that was chosen last.
-            for tab in [first, second]:
-                tab.reload()
-            first.choose("Refunding an order")
-            second.choose("Rotating an API key")
+        # A tab opens on the recording that was chosen last.
+        for tab in [first, second]:
+            tab.reload()
+        first.choose("Refunding an order")
+        expect_both_kept(first, second)
+
+
+def expect_both_kept(first, second):
+    first.expect(VERDICT, "20 of 20 fields safe on all 1800 frames")
+    assert (first.run(COUNT_LEAKS), second.run(COUNT_MASKS)) == (0, 2)
+    assert not first.run(HAS_WARNING) and not second.run(HAS_WARNING)
 
 
 def work_on_the_same_recording_is_kept(address):
