@@ -67,6 +67,25 @@ def add_mask(tab, sample):
     return tab.run(saved(sample))
 
 
+def spin(milliseconds):
+    return f"for (const end = Date.now() + {milliseconds}; Date.now() < end; );"
+
+
+def time_a_save(tab):
+    """The seconds to save a new mask. The page times it, since a slow tab is slow to answer too."""
+    count = tab.run(COUNT_MASKS) + 1
+    tab.run(f"""{{
+        const start = performance.now(), set = Storage.prototype.setItem;
+        Storage.prototype.setItem = function (key, text) {{
+            if (key == "{WORK_KEY}") window.savedIn ??= performance.now() - start;
+            set.call(this, key, text);
+        }};
+        {ADD_MASK};
+    }}""")
+    tab.expect(f"JSON.parse({saved('refund')}).masks.length", count)
+    return tab.run("savedIn") / 1000
+
+
 def try_edit(busy, other, steps, script, sample, meanwhile=lambda: None):
     busy.run(f"localStorage.setItem('{WORK_KEY}', '{NO_WORK}')")
     busy.reload()
@@ -134,6 +153,15 @@ with tab_with_work(serve_site(FilesAndHold), NO_WORK) as busy:
         time.sleep(0.2)
     other.expect(f"JSON.parse({saved('refund')}).masks.length", count + 3)
     assert busy.run("window.asks") and other.run(saved("api_key")) == kept
+
+    print("an edit is saved soon in a tab that's slow at every turn")
+    busy.run(f"""{{
+        const set = setTimeout;
+        window.setTimeout = (turn, delay) => set(() => {{ {spin(100)}; turn() }}, delay);
+    }}""")
+    seconds = time_a_save(busy)
+    assert 1 < seconds < 5, seconds
+    busy.reload()
 
     print("an edit is saved while a recording plays, however slow its frames are")
     busy.press("Play")
