@@ -155,13 +155,15 @@ with tab_with_work(serve_site(FilesAndHold), NO_WORK) as busy:
     assert busy.run("window.asks") and other.run(saved("api_key")) == kept
 
     print("an edit is saved soon in a tab that's slow at every turn")
+    # A turn runs two timers, so ten turns in a row take a second.
     busy.run(f"""{{
         const set = setTimeout;
-        window.setTimeout = (turn, delay) => set(() => {{ {spin(100)}; turn() }}, delay);
+        window.setTimeout = (turn, delay) => set(() => {{ {spin(50)} turn() }}, delay);
     }}""")
     seconds = time_a_save(busy)
     assert 1 < seconds < 5, seconds
     busy.reload()
+    busy.choose(TITLES["refund"])
 
     print("an edit is saved while a recording plays, however slow its frames are")
     busy.press("Play")

@@ -80,12 +80,18 @@ action save_in_turn() {
 // up. It asks less each time, so that a slow device gets to save too.
 fn catch_up() {
   var allowed = 10ms
-  loop {
-    began = Clock.monotonic()
-    for _ in 0..10 { await sleep(0s) }
-    if Clock.monotonic() - began <= allowed { return }
-    allowed = allowed * 2
+  while not await turns_fit_in(allowed) { allowed = allowed * 2 }
+}
+
+// Gives up as soon as it's late, since on a slow device each turn is costly.
+fn turns_fit_in(allowed: Duration) -> Bool {
+  began = Clock.monotonic()
+  for _ in 0..10 {
+    await sleep(0s)
+    if Clock.monotonic() - began > allowed { return false }
   }
+
+  true
 }
 
 // A tab that's leaving can't wait. It saves what was asked for just now. If it has been busy since,
