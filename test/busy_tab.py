@@ -75,15 +75,16 @@ def time_a_save(tab):
     """The seconds to save a new mask. The page times it, since a slow tab is slow to answer too."""
     count = tab.run(COUNT_MASKS) + 1
     tab.run(f"""{{
-        const start = performance.now(), set = Storage.prototype.setItem;
+        const set = Storage.prototype.setItem;
         Storage.prototype.setItem = function (key, text) {{
-            if (key == "{WORK_KEY}") window.savedIn ??= performance.now() - start;
+            if (key == "{WORK_KEY}") window.savedAt ??= performance.now();
             set.call(this, key, text);
         }};
+        window.editedAt = performance.now();
         {ADD_MASK};
     }}""")
     tab.expect(f"JSON.parse({saved('refund')}).masks.length", count)
-    return tab.run("savedIn") / 1000
+    return tab.run("savedAt - editedAt") / 1000
 
 
 def try_edit(busy, other, steps, script, sample, meanwhile=lambda: None):
@@ -166,15 +167,17 @@ with tab_with_work(serve_site(FilesAndHold), NO_WORK) as busy:
     busy.choose(TITLES["refund"])
 
     print("an edit is saved while a recording plays, however slow its frames are")
+    busy.run(f"""{{
+        window.playedAt = [];
+        new MutationObserver(() => {{ playedAt.push(performance.now()); {spin(300)} }}).observe(
+            document.querySelector(".clock strong"),
+            {{ subtree: true, childList: true, characterData: true }},
+        );
+    }}""")
     busy.press("Play")
-    busy.run("""{
-        const request = requestAnimationFrame;
-        window.requestAnimationFrame = draw => request(time => {
-            draw(time);
-            for (const end = Date.now() + 300; Date.now() < end; );
-        });
-    }""")
-    busy.expect("document.querySelector('.clock strong').textContent != 'Frame 50'", True)
-    start = time.monotonic()
-    add_mask(busy, "refund")
-    assert time.monotonic() - start < 5 and busy.run(f"{button('Pause')} != null")
+    busy.expect("playedAt.length > 1", True)
+    seconds = time_a_save(busy)
+    assert seconds < 5, seconds
+    assert busy.run("playedAt.filter(time => editedAt < time && time < savedAt).length") == 0
+    busy.expect("playedAt.at(-1) > savedAt", True)
+    assert busy.run(f"{button('Pause')} != null")
