@@ -144,6 +144,7 @@ The brief leaves these open, and they were decided so:
 - A browser has no lock on its storage. If two tabs save in the same instant, the later save can
   erase the earlier edit, even on another recording. The instant is a few hundredths of a second,
   or some tenths with megabytes of work or on a slow device.
+- On a very slow device an edit can wait some seconds to be saved, and a crash meanwhile loses it.
 - Damage that changes a saved value to another that makes sense isn't noticed, such as a private
   field's `true` turned to `false`. Nor is the loss of a whole item of a list, or of a window's
   `marks`, which the first release didn't write.
