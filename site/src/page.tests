@@ -21,6 +21,14 @@ pub fn verdict(tab: BrowserTab) -> Text { tab.texts(css(".verdict h2, .verdict p
 
 pub fn mask_count(tab: BrowserTab) -> Int { tab.count(css("[aria-label^='Lane of']")) }
 
+// What some fields hold.
+pub fn values(tab: BrowserTab, fields: [Str]) -> Text {
+  fields.map(field => tab.value(field)).join(" ")
+}
+
+// The keyframes of the mask or window that's selected.
+pub fn keyframes(tab: BrowserTab) -> List<Text> { tab.texts(css("[aria-label^='Go to keyframe']")) }
+
 pub fn says_unreadable(tab: BrowserTab) -> Bool {
   tab.has_text(css("body"), "Your saved work can't be read")
 }

@@ -1,5 +1,5 @@
 import test_tabs { BrowserTab, css, open_tab, role }
-import ../page { listed_leaks, pull_lane, verdict }
+import ../page { keyframes, leak_ranges, listed_leaks, pull_lane, values, verdict }
 
 with test_tabs
 
@@ -22,6 +22,32 @@ test "a keyframe is dragged to another frame, but not onto its neighbor" {
   expect tab.is_disabled("Undo")
   slide(tab, "Email mask", 85.5, -65.0)
   expect tab.texts(css(".keyframes button")) == ["20", "40", "Remove keyframe"]
+}
+
+test "a window's end and its keyframe are dragged too, and the leaks follow" {
+  tab = open_tab("/")
+  tab.click(role(:tab, "Recording"))
+  untouched: List<Text> = ["Address frames 20–299", "Email frames 42–60", "Email frames 66–83"]
+  slide(tab, "Notice", 241.0, -10.0)
+  expect values(tab, ["First frame", "Last frame"]) == "200 229"
+  expect leak_ranges(tab) == untouched + ["Phone frames 134–299", "Card frames 230–240"]
+
+  tab.click("Undo")
+  slide(tab, "Live chat", 130.5, 10.0)
+  expect keyframes(tab) == ["140", "170"]
+  expect leak_ranges(tab) == untouched + ["Phone frames 143–299", "Card frame 240"]
+}
+
+test "a press on a lane becomes a drag past three pixels, and stays one if it comes back" {
+  tab = open_tab("/")
+  track = css("[aria-label='Lane of Phone mask'] .track")
+  x = (tab.bounding_box(track).width * 20.5 / 300.0).round()
+  (moves, frame) = each(([3.0, 3.0], "20"), ([9.0, 3.0], "21"))
+  tab.point_at(track, x, 11.0)
+  tab.pointer_down()
+  for move in moves { tab.point_at(track, x + move, 11.0) }
+  tab.pointer_up()
+  expect keyframes(tab) == [frame]
 }
 
 test "a drag ends if its lane goes away" {

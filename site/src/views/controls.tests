@@ -1,5 +1,5 @@
 import test_tabs { BrowserTab, becomes_true, css, open_tab, role }
-import ../page { seek }
+import ../page { keyframes, seek }
 
 with test_tabs
 
@@ -25,8 +25,6 @@ fn press(tab: BrowserTab, button: Str, along: F64, is_finger: Bool) {
     tab.pointer_up()
   }
 }
-
-fn keyframes(tab: BrowserTab) -> List<Text> { tab.texts(css("[aria-label^='Go to keyframe']")) }
 
 test "a position that's typed is kept by Add keyframe, and goes with Remove keyframe" {
   set_time_limit(120s)

@@ -94,3 +94,19 @@ test "in one window they're told apart by their rows, and a patch keeps the name
   expect tab.is_visible(role(:group, "Posts is safe"))
   expect tab.texts(css(".masks .summary strong")) == ["Posts (Members, row 6) patch"]
 }
+
+test "an empty list says whether there's nothing to check, or nothing leaks" {
+  tab = open_tab("/")
+  choose(tab, "Your own recording")
+  tab.click(role(:tab, "Leaks"))
+  expect tab.is_visible(
+    "There's nothing to check until you mark a field as private, under Recording."
+  )
+  expect tab.texts(css(".timeline .hint"))
+    == ["There are no masks yet. Drag on the picture to draw one."]
+
+  choose(tab, "Refunding an order")
+  tab.click("Fix all")
+  expect tab.is_visible("Closed 5 leaks.")
+  expect tab.is_visible("Nothing leaks. Watch it as posted, and then export the masks.")
+}

@@ -1,5 +1,5 @@
 import test_tabs { css, open_tab, role }
-import ../page { drawn_box, enter, listed_leaks, seek, verdict }
+import ../page { drawn_box, enter, listed_leaks, seek, values, verdict }
 
 with test_tabs
 
@@ -49,6 +49,16 @@ test "entries that make no sense are put right" {
   enter(tab, "X", "")
   enter(tab, role(:field, "Name"), "  ")
   expect (tab.value("X"), tab.value(role(:field, "Name"))) == ("663", "Phone mask")
+}
+
+test "a mask's position and size stop at the size of the screen" {
+  tab = open_tab("/")
+  tab.click("Select Phone mask")
+  for (field, entry) in [("X", "5000"), ("Y", "-5000"), ("Width", "5000"), ("Height", "5000")] {
+    enter(tab, field, entry)
+  }
+
+  expect values(tab, ["X", "Y", "Width", "Height"]) == "960 -540 960 540"
 }
 
 test "a number that's left half entered doesn't land on another frame" {

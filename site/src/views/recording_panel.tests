@@ -1,5 +1,5 @@
 import test_tabs { BrowserTab, css, open_tab, role }
-import ../page { add_window, choose, drag, drawn_box, enter, listed_leaks, seek, verdict }
+import ../page { add_window, choose, drag, drawn_box, enter, listed_leaks, seek, values, verdict }
 
 with test_tabs
 
@@ -49,6 +49,20 @@ test "a window and its scroll bar are dragged on the stage" {
   expect tab.count(css("[aria-label='Lane of Help desk'] .diamond")) == 3
 }
 
+test "a window's position and scroll stop at their limits, and it says when it's closed" {
+  tab = open_tab("/")
+  tab.click(role(:tab, "Recording"))
+  tab.click("Edit Help desk")
+  for (field, entry) in [("X", "-5000"), ("Y", "5000"), ("Scroll", "5000")] {
+    enter(tab, field, entry)
+  }
+
+  expect values(tab, ["X", "Y", "Scroll"]) == "-960 540 148"
+  expect not tab.is_visible("The window is closed on this frame.")
+  tab.click("Edit Notice")
+  expect tab.is_visible("The window is closed on this frame.")
+}
+
 test "a window's details fit under the list" {
   tab = open_tab("/")
   tab.click(role(:tab, "Recording"))
@@ -96,4 +110,29 @@ test "a new window doesn't take a title that another has been given" {
   enter(tab, "Title", "Notice 3")
   add_window(tab, "Notice")
   expect tab.texts(css(".windows .summary strong")) == ["Notice 4", "Notice 3", "Notice"]
+}
+
+test "each new window is set off from the last, and numbered if its title is taken" {
+  tab = open_tab("/")
+  choose(tab, "Your own recording")
+  for added in [
+    "Notice 184 48",
+    "Notice 2 208 72",
+    "Notice 3 232 96",
+    "Notice 4 256 120",
+    "Notice 5 160 24",
+  ] {
+    add_window(tab, "Notice")
+    expect values(tab, ["Title", "X", "Y"]) == added
+  }
+
+  tab.click("Edit Notice 2")
+  for (app, added) in [("Notice", "Notice 6 184 48"), ("Terminal", "Terminal 184 48")] {
+    tab.click("Delete window")
+    add_window(tab, app)
+    expect values(tab, ["Title", "X", "Y"]) == added
+  }
+
+  expect tab.texts(css(".windows .summary strong"))
+    == ["Terminal", "Notice 5", "Notice 4", "Notice 3", "Notice"]
 }

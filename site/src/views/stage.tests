@@ -1,7 +1,11 @@
 import test_tabs { BrowserTab, css, open_tab, role }
-import ../page { drag, drawn_box, listed_leaks, pull, seek, verdict }
+import ../page { choose, drag, drawn_box, keyframes, listed_leaks, pull, seek, values, verdict }
 
 with test_tabs
+
+fn selected_mask(tab: BrowserTab) -> Text {
+  "{tab.value(role(:field, "Name"))} at {values(tab, ["X", "Y"])}"
+}
 
 test "a mask is drawn backward over a field, and then dragged after it" {
   tab = open_tab("/")
@@ -34,6 +38,35 @@ test "a shaky click selects a mask, and changes nothing" {
   drag(tab, (700, 500), (701, 502))
   expect tab.count(css(".outline")) == 0
   expect tab.is_disabled("Undo")
+}
+
+test "a press becomes a drag past three pixels, and stays one if it comes back" {
+  tab = open_tab("/")
+  drag(tab, (700, 130), (703, 133))
+  expect selected_mask(tab) == "Phone mask at 663 115" and tab.is_disabled("Undo")
+  drag(tab, (700, 130), (700, 134))
+  expect selected_mask(tab) == "Phone mask at 663 119" and keyframes(tab) == ["20", "50"]
+
+  tab.click("Undo")
+  pull(tab, (700, 130), (704, 130))
+  tab.point_at(css("#screen"), 701.0, 130.0)
+  tab.pointer_up()
+  expect selected_mask(tab) == "Phone mask at 664 115"
+}
+
+test "a press takes the selected mask, even under another, and otherwise the top one" {
+  tab = open_tab("/")
+  choose(tab, "Your own recording")
+  for _ in 0..2 { tab.press("m") }
+  expect selected_mask(tab) == "Mask 2 at 380 250"
+  tab.click("Select Mask 1")
+  expect selected_mask(tab) == "Mask 1 at 380 250"
+  drag(tab, (480, 270), (490, 270))
+  expect selected_mask(tab) == "Mask 1 at 390 250"
+
+  drag(tab, (50, 50), (50, 50))
+  drag(tab, (480, 270), (500, 270))
+  expect selected_mask(tab) == "Mask 2 at 400 250"
 }
 
 test "the verdict follows a drag, which is one step of Undo" {

@@ -1,5 +1,5 @@
 import test_tabs { BoundingBox, BrowserTab, css, open_tab, role }
-import ../page { add_window, choose }
+import ../page { add_window, choose, enter }
 
 with test_tabs
 
@@ -19,6 +19,20 @@ test "bars are drawn over their own frames" {
   expect drawn_frames(tab, "[aria-label='Lane of Card mask'] .clip") == "40–199"
   expect tab.count(css("[aria-label='Card leaks'] .in-view")) == 2
   expect tab.count(css("[aria-label='Name is safe'] .safe")) == 1
+}
+
+test "the ruler has at most ten numbers, which are whole seconds apart" {
+  tab = open_tab("/")
+  tab.resize(1400, 800)
+  tab.click(role(:tab, "Recording"))
+  for (length, ticks) in [
+    ("300", "0 30 60 90 120 150 180 210 240 270"),
+    ("301", "0 60 120 180 240 300"),
+    ("1800", "0 180 360 540 720 900 1080 1260 1440 1620"),
+  ] {
+    enter(tab, "Length", length)
+    expect tab.texts(css(".ruler .tick")).join(" ") == ticks
+  }
 }
 
 test "dragging along the ruler scrubs, until the button is let go" {
