@@ -1,49 +1,29 @@
 // The project that's open, and what the audit makes of it.
-import browser
 import storage
 import extra/undo
-import widgets/toasts
 import ../rules/audit { judge_all, leaks_in_order }
 import ../rules/names { FieldNames }
 import ../rules/project { Project }
 import ../samples/samples { Sample }
-import ./work { Work, read_work }
+import ./saving { save_queue }
 
-// Work is kept in :unsent, which outlasts a crash. Until there's some there, what an earlier
-// release left in :local stands in.
-live earlier =
-  storage.slot("work", Work {}, from_text: read_work, on.outside_change: hear_other_tab())
-
-live work = storage.slot(
-  "work",
-  @earlier.value,
-  from_text: read_work,
-  area: :unsent,
+live queue = save_queue(
   on.outside_change: hear_other_tab(),
+  on.refuse: if value == @sample { forget_history() },
 )
 
 // A tab starts on the recording that was opened last, and from then on has its own.
 live last_opened = storage.slot("sample", Sample.refund)
 pub var sample = @last_opened.value
 
-pub live is_unreadable = @work.is_unreadable
-  or (@work.found is none and @earlier.is_unreadable)
-  or @work.value.is_damaged(@sample)
+pub live has_damaged_work = @queue.is_damaged(@sample)
+pub live is_saving = @queue.is_saving
 
 var dragged: Project? = none
 var history = undo.History<Project>.new(max_steps: 200)
 
-// An edit shows at once, and is saved a moment later. `seen` is the project that it was made on.
-data Unsaved { sample: Sample, seen: Project, changed: Project, asked_at: F64, news: Text? }
-
-// When a key or a pointer was last pressed, in milliseconds. A frozen tab hears of it much later.
-var pressed_at = 0.0
-var unsaved = List<Unsaved>()
-pub live is_saving = not @unsaved.is_empty()
-
 // The project as it is without the drag that's under way.
-pub live settled: Project =
-  @unsaved.last_where(it => it.sample == @sample)?.changed else @work.value.project(@sample)
+pub live settled = @queue.latest(@sample)
 
 pub live project: Project = @dragged else @settled
 pub live recording = @project.recording
@@ -61,76 +41,8 @@ var last_known = @settled
 fn settle(changed: Project, news: Text? = none) {
   // Any change ends a drag, which was begun on a project that's no longer there.
   cancel_drag()
-  @unsaved.push(Unsaved { sample: @sample, seen: @settled, changed, asked_at: @pressed_at, news })
+  @queue.add(@sample, @settled, changed, news)
   @last_known = changed
-  save_in_turn()
-}
-
-action save_in_turn() {
-  skip if running
-
-  while @is_saving {
-    await catch_up()
-    save_oldest()
-  }
-}
-
-// A tab reads its own copy of the storage, which gets other tabs' saves only between its tasks, and
-// may take a few to get them all. So this waits for a run of turns in which nothing held the tab
-// up. It asks less each time, so that a slow device gets to save too.
-fn catch_up() {
-  var allowed = 10ms
-  while not await turns_fit_in(allowed) { allowed = allowed * 2 }
-}
-
-// Gives up as soon as it's late, since on a slow device each turn is costly.
-fn turns_fit_in(allowed: Duration) -> Bool {
-  began = Clock.monotonic()
-  for _ in 0..10 {
-    await sleep(0s)
-    if Clock.monotonic() - began > allowed { return false }
-  }
-
-  true
-}
-
-// A tab that's leaving can't wait. It saves what was asked for just now. If it has been busy since,
-// it may have missed another's save, so the browser asks.
-task save_before_leaving {
-  // A key that's pressed with nothing focused is sent again as a copy, which has a later time.
-  window.on_keydown(press => if press.is_trusted { @pressed_at = press.time_stamp }, capture: true)
-  window.on_pointerup(press => @pressed_at = press.time_stamp, capture: true)
-  window.on_click(press => @pressed_at = press.time_stamp, capture: true)
-  window.on_beforeunload(leaving => {
-    oldest = @unsaved.first() else return
-    if leaving.time_stamp - oldest.asked_at > 100.0 { return leaving.prevent_default() }
-    while @is_saving { save_oldest() }
-  })
-
-  await until false
-}
-
-// If another tab has changed the recording meanwhile, the edit is dropped, with those that built on
-// it, since saving it would erase that work.
-fn save_oldest() {
-  oldest = @unsaved.first() else return
-  is_kept = @work.change(newest => {
-    if newest.project(oldest.sample) != oldest.seen { return false }
-    newest.set(oldest.sample, oldest.changed)
-    true
-  })
-
-  _ = @unsaved.remove(0)
-  if not is_kept {
-    @unsaved.retain(later => later.sample != oldest.sample)
-    if oldest.sample == @sample { forget_history() }
-    toasts.show(
-      "Another tab has changed this recording. Look it over, and try again.",
-      kind: :warning,
-    )
-  } else if oldest.news is some(news) {
-    toasts.show(news, kind: :success)
-  }
 }
 
 fn hear_other_tab() {

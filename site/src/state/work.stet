@@ -28,6 +28,8 @@ const later_names: List<Text> = ["marks", "stet_version"]
 
 // Returns none if the text can't be told apart into recordings.
 pub fn read_work(text: Str) -> Work? {
+  // Text that's just what this release would write can have no wrong name. It's nearly always so,
+  // and is spared the check of each name, which would slow the opening of large work.
   if json.try_decode<Work>(text) is some(work) and json.encode(work) == text { return work }
   sort_out(try split(text))
 }

@@ -9,7 +9,7 @@ import ./recording_panel { RecordingPanel }
 
 pub view Sidebar() {
   <aside>
-    if editor.is_unreadable {
+    if editor.has_damaged_work {
       <p class="alert warning unreadable" role="alert">
         "Your saved work can't be read, so this isn't how you left it. "
         "If a newer version of this page saved it, reload. Your next edit sets it aside."
