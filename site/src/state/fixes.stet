@@ -2,6 +2,7 @@
 import ../rules/fix { Fix }
 import ../rules/propose { propose }
 import ./editor
+import ./edits
 import ./selection
 
 var pointed_at: Fix? = none
@@ -18,9 +19,9 @@ pub live previewed: Fix? =
 
 pub fn preview(proposal: Fix) { @pointed_at = proposal }
 
-pub fn accept_one(proposal: Fix) { editor.change(project => project.accept(proposal)) }
+pub fn accept_one(proposal: Fix) { edits.change(project => project.accept(proposal)) }
 
 pub fn accept_all() {
   count = editor.leaks.size
-  editor.change(project => project.fix_all(), news: "Closed {count.with_noun("leak", "leaks")}.")
+  edits.change(project => project.fix_all(), news: "Closed {count.with_noun("leak", "leaks")}.")
 }

@@ -1,6 +1,6 @@
 // The keyboard shortcuts.
 import widgets/shortcuts
-import ./editor
+import ./edits
 import ./masks
 import ./playhead
 import ./pointer
@@ -41,8 +41,8 @@ pub fn press(event: KeyEvent) {
     :add_mask => masks.add()
     :delete_mask => masks.delete()
     :cancel => pointer.cancel()
-    :undo => editor.undo_step()
-    :redo => editor.redo_step()
+    :undo => edits.undo_step()
+    :redo => edits.redo_step()
     :help => show_help(true)
   }
 }

@@ -1,6 +1,7 @@
 // Which frame is showing, and playback.
 import ../rules/span { Frame, frames_a_second }
 import ./editor
+import ./edits
 
 // The page opens on a leak, so that there's something to see.
 var wanted = 50
@@ -26,7 +27,7 @@ pub fn toggle() {
 // A slow device plays slowly rather than skip a frame, since that frame could be the leak.
 task play {
   // An edit isn't saved until the tab is idle.
-  run while @is_playing and not editor.is_saving
+  run while @is_playing and not edits.is_saving
 
   frame_ms = 1000.0 / F64(frames_a_second)
   var due = (await Window.next_frame()) + frame_ms

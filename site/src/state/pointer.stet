@@ -3,7 +3,9 @@ import ../rules/gesture { Gesture, mask_gesture, window_gesture }
 import ../rules/recording { screen }
 import ../rules/rect { Pixel }
 import ../rules/span { Frame }
+import ./drag
 import ./editor
+import ./edits
 import ./playhead
 import ./selection
 
@@ -36,7 +38,7 @@ fn pixel_under(event: PointerEvent) -> Pixel {
 }
 
 pub fn down(event: PointerEvent) {
-  if event.button != 0 or editor.is_dragging { return }
+  if event.button != 0 or drag.is_under_way { return }
   from = pixel_under(event)
   begun = gesture_at(from)
   match begun {
@@ -47,7 +49,7 @@ pub fn down(event: PointerEvent) {
   }
 
   playhead.pause()
-  editor.begin_drag()
+  drag.begin()
   @press = Press { pointer: event.id, gesture: begun, frame: playhead.frame, from }
   @has_moved = false
 }
@@ -62,19 +64,19 @@ pub fn move(event: PointerEvent) {
   }
 
   if @has_moved {
-    editor.drag(project => held.gesture.apply(edit project, held.frame, held.from, to))
+    drag.show(project => held.gesture.apply(edit project, held.frame, held.from, to))
   }
 }
 
 pub fn up(event: PointerEvent) {
   if @press?.pointer != event.id { return }
   @press = none
-  is_new_mask = editor.masks.size > editor.settled.masks.size
-  editor.finish_drag()
+  is_new_mask = editor.masks.size > edits.latest.masks.size
+  drag.finish()
   if is_new_mask { selection.choose_mask(editor.masks.last()?.id) }
 }
 
 pub fn cancel() {
   @press = none
-  editor.cancel_drag()
+  drag.cancel()
 }

@@ -4,6 +4,7 @@ import ../rules/mask { Mask }
 import ../rules/recording { MockWindow }
 import ../samples/samples { Sample }
 import ./editor
+import ./edits
 import ./playhead
 
 pub table Panel | title: Str {
@@ -56,7 +57,7 @@ pub fn choose_mask(id: Int?) {
 pub fn choose_window(id: Int?) { @window_id = id }
 
 pub fn open_sample(sample: Sample) {
-  editor.open(sample)
+  edits.open(sample)
   playhead.seek(0)
   choose_mask(none)
   choose_window(none)

@@ -6,6 +6,7 @@ import ../rules/revision { Revision }
 import ../rules/track { Track }
 import ../samples/apps { App }
 import ./editor
+import ./edits
 import ./playhead
 import ./selection
 
@@ -24,39 +25,39 @@ pub fn add(app: App) {
     number += 1
   }
 
-  editor.change(project => project.change_windows(all => all.push(window)))
+  edits.change(project => project.change_windows(all => all.push(window)))
   selection.choose_window(id)
 }
 
 pub fn delete() {
   id = selection.window?.id else return
   selection.choose_window(none)
-  editor.change(project => project.change_windows(all => all.retain(window => window.id != id)))
+  edits.change(project => project.change_windows(all => all.retain(window => window.id != id)))
 }
 
 // The list that was rearranged has the front window first, and the recording has it last.
 pub fn restack(move: sortable.Move<Int>) {
   var front_first = editor.recording.windows.reversed()
   move.apply(edit front_first, window => window.id)
-  editor.change(project => project.change_windows(all => all = front_first.reversed()))
+  edits.change(project => project.change_windows(all => all = front_first.reversed()))
 }
 
 // Changes the window that's selected.
 pub fn change(make_change: fn(edit MockWindow)) {
   id = selection.window?.id else return
-  editor.change(project => project.change_window(id, make_change))
+  edits.change(project => project.change_window(id, make_change))
 }
 
 // Makes an edit to the selected window, or says why it can't be made.
 pub fn revise(revision: Revision) {
   id = selection.window?.id else return
-  var revised = copy editor.settled
+  var revised = copy edits.latest
   revised.revise_window(id, revision) catch refusal {
     toasts.show(refusal.reason, kind: :warning)
     return
   }
 
-  editor.change(project => project = copy revised)
+  edits.change(project => project = copy revised)
 }
 
 // Gives the selected window a keyframe at the playhead.

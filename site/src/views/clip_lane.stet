@@ -2,6 +2,7 @@
 import icons { Icon }
 import ../rules/retime { Marker, Retime }
 import ../rules/span { Frame, Span }
+import ../state/drag
 import ../state/editor
 import ../state/playhead
 import ./lanes { Bar, Diamond, Lane, middle_of, percent }
@@ -24,10 +25,10 @@ pub view ClipLane(
   var has_moved = false
 
   fn grab(marker: Marker, frame: Size, event: PointerEvent) {
-    if event.button != 0 or editor.is_dragging { return }
+    if event.button != 0 or drag.is_under_way { return }
     on.pick()
     playhead.seek(frame)
-    editor.begin_drag()
+    drag.begin()
     @hold = Hold { marker, frame, client_x: event.client_x }
     @has_moved = false
   }
@@ -45,7 +46,7 @@ pub view ClipLane(
   fn release(is_kept: Bool) {
     if @hold is none { return }
     @hold = none
-    if is_kept { editor.finish_drag() } else { editor.cancel_drag() }
+    if is_kept { drag.finish() } else { drag.cancel() }
   }
 
   // A lane that goes away never hears the button come up, so it calls its drag off as it goes.

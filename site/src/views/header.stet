@@ -4,6 +4,7 @@ import widgets/dialog
 import widgets/menus
 import ../samples/samples { Sample }
 import ../state/editor
+import ../state/edits
 import ../state/keys
 import ../state/selection
 import ./controls { IconButton }
@@ -20,14 +21,14 @@ pub view Header() {
       <IconButton
         icon={icons.undo_2}
         label="Undo"
-        disabled={not editor.can_undo}
-        on.click={editor.undo_step()}
+        disabled={not edits.can_undo}
+        on.click={edits.undo_step()}
       />
       <IconButton
         icon={icons.redo_2}
         label="Redo"
-        disabled={not editor.can_redo}
-        on.click={editor.redo_step()}
+        disabled={not edits.can_redo}
+        on.click={edits.redo_step()}
       />
       <IconButton icon={icons.circle_question_mark} label="Help" on.click={keys.show_help(true)}/>
       <button class="primary" on.click={@is_exporting = true}>
@@ -43,12 +44,12 @@ action ask_to_start_over() {
   skip if running
 
   is_confirmed = await dialog.confirm(
-    "Start “{editor.sample.title}” over?",
+    "Start “{edits.sample.title}” over?",
     detail: "All your edits to this recording will go.",
     accept: "Start over",
     is_destructive: true,
   )
-  if is_confirmed { editor.start_over() }
+  if is_confirmed { edits.start_over() }
 }
 
 view RecordingMenu() {
@@ -59,7 +60,7 @@ view RecordingMenu() {
     for sample in Sample.all {
       <menus.RadioItem
         aria-label={sample.title}
-        checked={sample == editor.sample}
+        checked={sample == edits.sample}
         on.click={selection.open_sample(sample)}
       >
         <span class="sample">{sample.title}<small class="muted">{sample.summary}</small></span>

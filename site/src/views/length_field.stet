@@ -2,6 +2,7 @@
 import widgets/dialog
 import ../rules/span { Length, frames_a_second, max_frames }
 import ../state/editor
+import ../state/edits
 import ./controls { NumberField }
 
 pub live is_asking = ask_to_set_length.running
@@ -35,7 +36,7 @@ action ask_to_set_length(frames: Length) {
   // Another tab may edit the recording while the question is open, and nothing may go unnamed.
   var named = List<Text>()
   loop {
-    lost = editor.settled.lost_at_length(frames)
+    lost = edits.latest.lost_at_length(frames)
     if lost.is_empty() or lost == named { break }
     is_confirmed = await dialog.confirm(
       "Change the length to {frames.with_noun("frame", "frames")}?",
@@ -47,5 +48,5 @@ action ask_to_set_length(frames: Length) {
     named = lost
   }
 
-  editor.change(project => project.set_length(frames))
+  edits.change(project => project.set_length(frames))
 }

@@ -2,6 +2,7 @@
 import icons { Icon }
 import widgets/tabs
 import ../state/editor
+import ../state/edits
 import ../state/selection { Panel }
 import ./leaks_panel { LeaksPanel }
 import ./masks_panel { MasksPanel }
@@ -9,7 +10,7 @@ import ./recording_panel { RecordingPanel }
 
 pub view Sidebar() {
   <aside>
-    if editor.has_damaged_work {
+    if edits.has_damaged_work {
       <p class="alert warning unreadable" role="alert">
         "Your saved work can't be read, so this isn't how you left it. "
         "If a newer version of this page saved it, reload. Your next edit sets it aside."

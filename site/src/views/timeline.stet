@@ -5,6 +5,7 @@ import ../rules/mask { Mask }
 import ../rules/recording { Field, MockWindow }
 import ../rules/retime { Retime }
 import ../rules/span { frames_a_second }
+import ../state/drag
 import ../state/editor
 import ../state/fixes
 import ../state/playhead
@@ -107,7 +108,7 @@ view ProposalLane() {
 
 view MaskLane(mask: Mask) {
   fn retime(change: Retime) {
-    editor.drag(
+    drag.show(
       project => project.change_mask(mask.id, it => change.apply(edit it.span, edit it.path))
     )
   }
@@ -125,7 +126,7 @@ view MaskLane(mask: Mask) {
 
 view WindowLane(window: MockWindow) {
   fn retime(change: Retime) {
-    editor.drag(
+    drag.show(
       project => project.change_window(window.id, it => change.apply(edit it.span, edit it.path))
     )
   }
