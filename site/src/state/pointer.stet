@@ -7,19 +7,16 @@ import ./drag
 import ./editor
 import ./edits
 import ./playhead
+import ./press { can_begin_drag, held_press }
 import ./selection
 
-// A hand moves a little as it clicks, and that shouldn't set a keyframe.
-const click_wobble = 3
+data Hold { pointer: Int, gesture: Gesture, frame: Frame, from: Pixel }
 
-data Press { pointer: Int, gesture: Gesture, frame: Frame, from: Pixel }
-
-var press: Press? = none
-var has_moved = false
+live press = held_press<Hold>()
 var hovered = Pixel { x: 0, y: 0 }
 
 // What the pointer is doing, or would do if it were pressed.
-pub live gesture: Gesture = @press?.gesture else gesture_at(@hovered)
+pub live gesture: Gesture = @press.held?.gesture else gesture_at(@hovered)
 
 fn gesture_at(pixel: Pixel) -> Gesture {
   if selection.panel == :recording {
@@ -38,7 +35,7 @@ fn pixel_under(event: PointerEvent) -> Pixel {
 }
 
 pub fn down(event: PointerEvent) {
-  if event.button != 0 or drag.is_under_way { return }
+  if not can_begin_drag(event) { return }
   from = pixel_under(event)
   begun = gesture_at(from)
   match begun {
@@ -49,34 +46,26 @@ pub fn down(event: PointerEvent) {
   }
 
   playhead.pause()
-  drag.begin()
-  @press = Press { pointer: event.id, gesture: begun, frame: playhead.frame, from }
-  @has_moved = false
+  @press.begin(Hold { pointer: event.id, gesture: begun, frame: playhead.frame, from })
 }
 
 pub fn move(event: PointerEvent) {
   to = pixel_under(event)
   @hovered = to
-  held = @press else return
+  held = @press.held else return
   if held.pointer != event.id { return }
-  if max((to.x - held.from.x).abs(), (to.y - held.from.y).abs()) > click_wobble {
-    @has_moved = true
-  }
-
-  if @has_moved {
+  @press.move(F64(max((to.x - held.from.x).abs(), (to.y - held.from.y).abs())))
+  if @press.has_moved {
     drag.show(project => held.gesture.apply(edit project, held.frame, held.from, to))
   }
 }
 
 pub fn up(event: PointerEvent) {
-  if @press?.pointer != event.id { return }
-  @press = none
+  if @press.held?.pointer != event.id { return }
   is_new_mask = editor.masks.size > edits.latest.masks.size
-  drag.finish()
+  @press.finish()
   if is_new_mask { selection.choose_mask(editor.masks.last()?.id) }
 }
 
-pub fn cancel() {
-  @press = none
-  drag.cancel()
-}
+// This calls off a drag on a lane too.
+pub fn cancel() { @press.cancel() }

@@ -2,12 +2,10 @@
 import icons { Icon }
 import ../rules/retime { Marker, Retime }
 import ../rules/span { Frame, Span }
-import ../state/drag
 import ../state/editor
 import ../state/playhead
+import ../state/press { can_begin_drag, held_press }
 import ./lanes { Bar, Diamond, Lane, middle_of, percent }
-
-const click_wobble = 3.0
 
 data Hold { marker: Marker, frame: Size, client_x: F64 }
 
@@ -21,32 +19,28 @@ pub view ClipLane(
   on.pick,
   on.retime: Retime,
 ) {
-  var hold: Hold? = none
-  var has_moved = false
+  live press = held_press<Hold>()
 
   fn grab(marker: Marker, frame: Size, event: PointerEvent) {
-    if event.button != 0 or drag.is_under_way { return }
+    if not can_begin_drag(event) { return }
     on.pick()
     playhead.seek(frame)
-    drag.begin()
-    @hold = Hold { marker, frame, client_x: event.client_x }
-    @has_moved = false
+    @press.begin(Hold { marker, frame, client_x: event.client_x })
   }
 
   fn follow(event: PointerEvent) {
-    held = @hold else return
+    held = @press.held else return
     distance = event.client_x - held.client_x
-    if distance.abs() > click_wobble { @has_moved = true }
-    if not @has_moved { return }
+    @press.move(distance.abs())
+    if not @press.has_moved { return }
     shift = distance / event.width * F64(editor.recording.frames)
     playhead.seek((F64(held.frame) + shift).round().to_int_clamped(0, playhead.last_frame))
     on.retime(Retime { marker: held.marker, from: held.frame, to: playhead.frame })
   }
 
   fn release(is_kept: Bool) {
-    if @hold is none { return }
-    @hold = none
-    if is_kept { drag.finish() } else { drag.cancel() }
+    if @press.held is none { return }
+    if is_kept { @press.finish() } else { @press.cancel() }
   }
 
   // A lane that goes away never hears the button come up, so it calls its drag off as it goes.
