@@ -3,6 +3,7 @@ import browser
 import icons { Icon }
 import ../state/playhead
 import ../rules/span { Frame, Span }
+import ./typing { leave_field_at_click }
 
 pub view IconButton(icon: icons.Drawing, label: Str, ...button) {
   <button type="button" class="ghost icon" aria-label={label} data-tip={label} ...>
@@ -44,22 +45,7 @@ pub view SpanFields(span: Span, on.set: Span) {
   </div>
 }
 
-// This enters what has been typed in it.
-pub fn leave_field() {
-  if document.active_element?.as<HTMLInputElement>() is some(field) { field.blur() }
-}
-
-// Entering what's been typed may move a group's buttons from under the press. So the field keeps
-// the focus until the click has found its button, and is left just before that button hears it.
-fn leave_field_at_click(group: HTMLElement) {
-  group.on_mousedown(press => {
-    is_typing = document.active_element?.as<HTMLInputElement>() is not none
-    if is_typing { press.prevent_default() }
-  })
-
-  group.on_click(_ => leave_field(), capture: true)
-}
-
+// Buttons under a card's fields, which count what's been typed there before they act.
 pub view FrameButtons(children: view(), ...div) {
   <div class="keyframes" role="group" on.mount={leave_field_at_click(element)} ...>children()</div>
 }

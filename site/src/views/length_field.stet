@@ -1,11 +1,10 @@
 // The recording's length, in frames and in seconds.
+import browser
 import widgets/dialog
 import ../rules/span { Length, frames_a_second, max_frames }
 import ../state/editor
 import ../state/edits
 import ./controls { NumberField }
-
-pub live is_asking = ask_to_set_length.running
 
 pub view LengthField() {
   frames = editor.recording.frames
@@ -49,4 +48,12 @@ action ask_to_set_length(frames: Length) {
   }
 
   edits.change(project => project.set_length(frames))
+}
+
+// A press can enter a length, and so bring up the question. It would then never hear its release,
+// so it mustn't begin. Call this after `leave_field_at_press`, which has to hear the press first.
+pub fn stop_presses_while_asking(area: HTMLElement) {
+  area.on_pointerdown(press => {
+    if ask_to_set_length.running { press.stop_propagation() }
+  }, capture: true)
 }
