@@ -11,19 +11,36 @@ pub view IconButton(icon: icons.Drawing, label: Str, ...button) {
   </button>
 }
 
-// A number outside the limits is taken as the nearest limit.
+// This counts when it's entered or left. A number outside the limits is taken as the nearest limit.
 pub view NumberField(label: Str, number: Int, least: Int, most: Int, on.set: Int) {
-  <label>
-    {label}
-    <input
-      type="number"
-      min={least}
-      max={most}
-      value={number}
-      on.focus={playhead.pause()}
-      on.change={on.set(value.clamp(least, most))}
-    />
-  </label>
+  <NumberInput
+    label={label}
+    least={least}
+    most={most}
+    value={number}
+    on.focus={playhead.pause()}
+    on.change={on.set(value.clamp(least, most))}
+  />
+}
+
+// This counts at each key, and shows the nearest limit once it's entered or left.
+pub view EagerNumberField(label: Str, number: Int, least: Int, most: Int, on.set: Int) {
+  var typed = number
+  live allowed = @typed.clamp(least, most)
+
+  <NumberInput
+    label={label}
+    least={least}
+    most={most}
+    inputmode="numeric"
+    value={edit @typed}
+    on.input={on.set(@allowed)}
+    on.change={@typed = @allowed}
+  />
+}
+
+view NumberInput(label: Str, least: Int, most: Int, ...input) {
+  <label>{label}<input type="number" min={least} max={most} .../></label>
 }
 
 pub view SpanFields(span: Span, on.set: Span) {

@@ -9,6 +9,7 @@ import ../rules/span { frames_a_second }
 import ../rules/video { max_height, max_width, min_height, min_width, unscaled }
 import ../state/editor
 import ../state/fixes
+import ./controls { EagerNumberField }
 
 // The size outlasts the dialog. It's no part of a project, so it's neither saved nor undone.
 var video = unscaled
@@ -55,41 +56,23 @@ pub view ExportDialog(on.close) {
   </dialog.Dialog>
 }
 
+// These count at each key. If they waited until they were left, Escape would lose the number, and a
+// tap on Download could miss, as the longer name and sentence moved the button.
 view VideoFields() {
   <div class="fields">
-    <SizeField
+    <EagerNumberField
       label="Video width"
-      pixels={@video.width}
+      number={@video.width}
       least={min_width}
       most={max_width}
       on.set={@video.width = value}
     />
-    <SizeField
+    <EagerNumberField
       label="Video height"
-      pixels={@video.height}
+      number={@video.height}
       least={min_height}
       most={max_height}
       on.set={@video.height = value}
     />
   </div>
-}
-
-// Unlike a NumberField, this counts at each key. If it waited until it was left, Escape would lose
-// the number, and a tap on Download could miss, as the longer name and sentence moved the button.
-view SizeField(label: Str, pixels: Int, least: Int, most: Int, on.set: Int) {
-  var typed = pixels
-  live allowed = @typed.clamp(least, most)
-
-  <label>
-    {label}
-    <input
-      type="number"
-      inputmode="numeric"
-      min={least}
-      max={most}
-      value={edit @typed}
-      on.input={on.set(@allowed)}
-      on.change={@typed = @allowed}
-    />
-  </label>
 }

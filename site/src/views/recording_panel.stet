@@ -65,7 +65,7 @@ view WindowDetail(window: MockWindow, frame: Frame) {
       <label>"Title" <input value={window.title} on.change={windows.revise(:title(value))}/></label>
       <IconButton icon={icons.trash_2} label="Delete window" on.click={windows.delete()}/>
     </div>
-    <SizeFields window={window}/>
+    <WindowSizeFields window={window}/>
     <SpanFields span={window.span} on.set={windows.change(it => it.span = value)}/>
     <h3>"On frame {frame}"</h3>
     if not window.span.has(frame) { <p class="warning">"The window is closed on this frame."</p> }
@@ -81,7 +81,7 @@ view WindowDetail(window: MockWindow, frame: Frame) {
   </section>
 }
 
-view SizeFields(window: MockWindow) {
+view WindowSizeFields(window: MockWindow) {
   <div class="fields">
     <NumberField
       label="Width"
