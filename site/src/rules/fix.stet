@@ -1,7 +1,8 @@
 // A fix only ever adds cover. It doesn't move a mask off any pixel, since the moderator may have
 // put it there to hide something that nobody marked.
 import ./audit { Leak }
-import ./mask { Mask, have_own_ids, is_covered, mask_boxes }
+import ./ids { have_own_ids }
+import ./mask { Mask, is_covered, mask_boxes }
 import ./recording { Recording, screen }
 import ./rect { KeyRect, Pixel, Rect }
 import ./region

@@ -1,7 +1,8 @@
 // Closes every leak at once.
 import ./audit { Leak, is_leaking, next_leak }
 import ./fix { accept, keeps_cover }
-import ./mask { Mask, have_own_ids, lie_within }
+import ./ids { have_own_ids }
+import ./mask { Mask, lie_within }
 import ./propose { propose }
 import ./recording { Field, Recording }
 import ./span { Span }

@@ -1,7 +1,8 @@
 // What a change of the recording's length does to its windows and masks.
 import ./audit { is_leaking }
-import ./mask { Mask, box_on, have_own_ids, is_covered, lie_within }
-import ./recording { Field, MockWindow, Recording, have_own_window_ids, pose_on }
+import ./ids { have_own_ids }
+import ./mask { Mask, box_on, is_covered, lie_within }
+import ./recording { Field, MockWindow, Recording, pose_on }
 import ./rect { Pixel }
 import ./span { Frame, Length, Span, runs }
 import ./track { Track }
@@ -26,8 +27,8 @@ pub fn Resize.masks(self, masks: [Mask]) -> List<Mask> {
 pub fn Resize.recording(self, recording: Recording) -> Recording {
   claim result.frames == @last + 1
   claim every window in result.windows { ends_within(window, @last + 1) }
-  claim if have_own_window_ids(recording.windows) { have_own_window_ids(result.windows) }
-  claim if have_own_window_ids(recording.windows) {
+  claim if have_own_ids(recording.windows) { have_own_ids(result.windows) }
+  claim if have_own_ids(recording.windows) {
     every frame in 0..=@last {
       are_same_windows(result, frame, recording, min(frame, @last_kept))
     }
@@ -185,7 +186,7 @@ pub proof fn the_same_fields_leak(
   then: Int,
 ) {
   require are_same_windows(after, now, before, then) and are_same_masks(masks, now, old_masks, then)
-  require have_own_window_ids(before.windows)
+  require have_own_ids(before.windows)
   claim are_same_leaks(after, masks, now, before, old_masks, then)
 
   prove every pixel: Pixel {
@@ -214,7 +215,7 @@ proof fn is_hidden_alike(
   then: Int,
   pixel: Pixel,
 ) {
-  require are_same_windows(after, now, before, then) and have_own_window_ids(before.windows)
+  require are_same_windows(after, now, before, then) and have_own_ids(before.windows)
   require at < after.windows.size and was < before.windows.size
   require after.windows[at].id == before.windows[was].id
   claim after.is_hidden(at, now, pixel) == before.is_hidden(was, then, pixel)

@@ -1,11 +1,16 @@
 // A mask is an opaque box that's drawn over the recording for a range of frames.
 import json { Json }
+import ./ids { HasId }
 import ./rect { KeyRect, Pixel, Rect }
 import ./span { Span }
 import ./track { Keyframe, Track }
 import ./region
 
 pub data Mask { key id: Int, name: Text, span: Span, path: Track<KeyRect> }
+
+pub Mask is HasId {
+  fn own_id(self) -> Int { @id }
+}
 
 pub Mask is Json {
   version = 2
@@ -118,20 +123,4 @@ spec fn is_on_the_way(
     and 0 <= (end.top - start.top) * step - (box.top - start.top) * steps < steps
     and 0 <= (box.right - start.right) * steps - (end.right - start.right) * step < steps
     and 0 <= (box.bottom - start.bottom) * steps - (end.bottom - start.bottom) * step < steps
-}
-
-pub fn have_own_ids(masks: [Mask]) -> Bool {
-  claim result == masks.all_distinct(mask => mask.id)
-
-  for at, mask in masks {
-    if masks[..at].any(earlier => earlier.id == mask.id) { return false }
-  }
-
-  true
-}
-
-pub fn unused_id(masks: [Mask]) -> Int {
-  claim every mask in masks { mask.id != result }
-
-  (masks.max_by(mask => mask.id)?.id else 0) + 1
 }

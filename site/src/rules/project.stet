@@ -2,11 +2,12 @@
 import json { Json }
 import ./fix { Fix, accept, keeps_cover }
 import ./fix_all { fix_all, is_all_sealed }
+import ./ids { have_own_ids, unused_id }
 import ./length {
   Resize, are_same_leaks, are_same_masks, are_same_windows, ends_within, the_same_fields_leak,
 }
-import ./mask { Mask, have_own_ids, lie_within, unused_id }
-import ./recording { MockWindow, Recording, have_own_window_ids }
+import ./mask { Mask, lie_within }
+import ./recording { MockWindow, Recording }
 import ./rect { KeyRect }
 import ./revision { Revision, moves_alike }
 import ./span { Frame, Length }
@@ -16,13 +17,13 @@ pub type Project { pub readonly recording: Recording, pub readonly masks: List<M
   // No mask is on, or has a keyframe, after the recording has ended.
   claim lie_within(@masks, @recording.frames)
   // The page finds a mask or a window by its id, so deleting one that shared it would delete both.
-  claim have_own_ids(@masks) and have_own_window_ids(@recording.windows)
+  claim have_own_ids(@masks) and have_own_ids(@recording.windows)
 
 pub Project is Json
 
 pub fn Project.new(take recording: Recording, take masks: List<Mask>) -> Project {
   require lie_within(masks, recording.frames)
-  require have_own_ids(masks) and have_own_window_ids(recording.windows)
+  require have_own_ids(masks) and have_own_ids(recording.windows)
 
   Project { recording, masks }
 }
@@ -113,7 +114,7 @@ pub fn Project.window(self, id: Int?) -> MockWindow? {
 pub fn Project.change_windows(edit self, change: fn(edit List<MockWindow>)) {
   var changed = copy @recording.windows
   change(edit changed)
-  if not have_own_window_ids(changed) { panic("a new window gets an id that's free") }
+  if not have_own_ids(changed) { panic("a new window gets an id that's free") }
   @recording.windows = changed
 }
 

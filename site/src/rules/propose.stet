@@ -2,7 +2,8 @@
 import ./audit { Leak, exposed }
 import ./fit { Target, are_one_to_a_frame, asks_for, fit, merge }
 import ./fix { Fix }
-import ./mask { Mask, is_covered, lie_within, unused_id }
+import ./ids { unused_id }
+import ./mask { Mask, is_covered, lie_within }
 import ./names { FieldNames }
 import ./recording { Field, Recording }
 import ./rect { KeyRect, Pixel }

@@ -1,5 +1,6 @@
 // A mock screen recording: windows that move and scroll, with rows of text that may be private.
 import json { Json }
+import ./ids { HasId }
 import ./rect { Offset, Pixel, Rect }
 import ./span { Frame, Span, max_frames }
 import ./track { Keyframe, Track }
@@ -36,14 +37,8 @@ pub data MockWindow {
   marks: List<Frame> = [],
 }
 
-pub fn have_own_window_ids(windows: [MockWindow]) -> Bool {
-  claim result == windows.all_distinct(window => window.id)
-
-  for at, window in windows {
-    if windows[..at].any(earlier => earlier.id == window.id) { return false }
-  }
-
-  true
+pub MockWindow is HasId {
+  fn own_id(self) -> Int { @id }
 }
 
 // The windows are listed from back to front, as they are until one is brought to the front.
