@@ -7,7 +7,7 @@ import ./length {
   Resize, are_same_leaks, are_same_masks, are_same_windows, ends_within, the_same_fields_leak,
 }
 import ./mask { Mask, lie_within }
-import ./recording { MockWindow, Recording }
+import ./recording { Blueprint, MockWindow, Pose, Recording }
 import ./rect { KeyRect }
 import ./revision { Revision, moves_alike }
 import ./span { Frame, Length }
@@ -111,10 +111,46 @@ pub fn Project.window(self, id: Int?) -> MockWindow? {
   @recording.windows.first_where(window => window.id == id)
 }
 
+// Each new window is set off from the last, so that it doesn't hide that one exactly.
+pub fn Project.add_window(edit self, frame: Frame, blueprint: Blueprint) {
+  claim @recording.windows.last() is some(added)
+    and identical(@recording.windows, old @recording.windows + [added])
+    and (every other in old @recording.windows { other.title != added.title })
+
+  id = unused_id(@recording.windows)
+  cascade = 24 * (id % 5)
+  pose = Pose { x: 160 + cascade, y: 24 + cascade }
+  var window = blueprint.window(id, @recording.whole(), Track(frame, pose))
+  window.title = unused_title(@recording.windows, blueprint.title, id)
+  @recording.windows.push(window)
+}
+
+// A title that's taken gets the first number, from `first_number` on, that makes it free.
+fn unused_title(windows: [MockWindow], wanted: Str, first_number: Int) -> Text {
+  var title: Text = wanted
+  var number = first_number
+  while windows.any(window => window.title == title) {
+    title = "{wanted} {number}"
+    number += 1
+  }
+
+  title
+}
+
+pub fn Project.remove_window(edit self, id: Int) {
+  claim every window in old @recording.windows {
+    @recording.windows.has(window) == (window.id != id)
+  }
+
+  claim @recording.windows.size >= old @recording.windows.size - 1
+
+  @recording.windows.retain(window => window.id != id)
+}
+
 pub fn Project.change_windows(edit self, change: fn(edit List<MockWindow>)) {
   var changed = copy @recording.windows
   change(edit changed)
-  if not have_own_ids(changed) { panic("a new window gets an id that's free") }
+  if not have_own_ids(changed) { panic("no control changes an id") }
   @recording.windows = changed
 }
 

@@ -41,6 +41,22 @@ pub MockWindow is HasId {
   fn own_id(self) -> Int { @id }
 }
 
+// What a window is, before it has an id or a place in a recording.
+pub data Blueprint { title: Text, look: Look, width: Offset, height: Offset, rows: List<Row> }
+
+pub fn Blueprint.window(self, id: Int, span: Span, take path: Track<Pose>) -> MockWindow {
+  MockWindow {
+    id,
+    title: @title,
+    look: @look,
+    width: @width,
+    height: @height,
+    rows: @rows,
+    span,
+    path,
+  }
+}
+
 // The windows are listed from back to front, as they are until one is brought to the front.
 pub data Recording { title: Text, frames: Size, windows: List<MockWindow> }
   where 0 < frames <= max_frames

@@ -1,5 +1,5 @@
 // The made-up apps that recordings are built from. None of these details is a real person's.
-import ../rules/recording { Look, MockWindow, Pose, Row }
+import ../rules/recording { Blueprint, Look, MockWindow, Pose, Row }
 import ../rules/rect { Offset }
 import ../rules/span { Span }
 import ../rules/track { Track }
@@ -14,17 +14,12 @@ pub table App | title: Str     | look: Look | width: Offset | height: Offset {
   blank       | "Blank window" | :form      | 400           | 240
 }
 
+pub fn App.blueprint(self) -> Blueprint {
+  Blueprint { title: @title, look: @look, width: @width, height: @height, rows: @rows() }
+}
+
 pub fn App.window(self, id: Int, span: Span, take path: Track<Pose>) -> MockWindow {
-  MockWindow {
-    id,
-    title: @title,
-    look: @look,
-    width: @width,
-    height: @height,
-    rows: @rows(),
-    span,
-    path,
-  }
+  @blueprint().window(id, span, path)
 }
 
 fn heading(label: Str) -> Row { Row { label } }

@@ -3,36 +3,22 @@ import extra/sortable
 import widgets/toasts
 import ../rules/recording { MockWindow, Pose }
 import ../rules/revision { Revision }
-import ../rules/track { Track }
 import ../samples/apps { App }
 import ./editor
 import ./edits
 import ./playhead
 import ./selection
 
-// Each new window is set off from the last, so that it doesn't hide that one exactly.
 pub fn add(app: App) {
-  id = (editor.recording.windows.map(window => window.id).max() else 0) + 1
-  cascade = 24 * (id % 5)
-  var window = app.window(
-    id,
-    editor.recording.whole(),
-    Track(playhead.frame, Pose { x: 160 + cascade, y: 24 + cascade }),
-  )
-  var number = id
-  while editor.recording.windows.any(other => other.title == window.title) {
-    window.title = "{app.title} {number}"
-    number += 1
-  }
-
-  edits.change(project => project.change_windows(all => all.push(window)))
-  selection.choose_window(id)
+  frame = playhead.frame
+  edits.change(project => project.add_window(frame, app.blueprint()))
+  selection.choose_window(editor.recording.windows.last()?.id)
 }
 
 pub fn delete() {
   id = selection.window?.id else return
   selection.choose_window(none)
-  edits.change(project => project.change_windows(all => all.retain(window => window.id != id)))
+  edits.change(project => project.remove_window(id))
 }
 
 // The list that was rearranged has the front window first, and the recording has it last.
