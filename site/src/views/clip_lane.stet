@@ -1,7 +1,8 @@
 // A lane whose two ends and whose keyframes can be dragged to other frames.
 import icons { Icon }
-import ../rules/retime { Marker, Retime }
+import ../rules/retime { Clip, Marker, Retime }
 import ../rules/span { Frame, Span }
+import ../state/drag
 import ../state/editor
 import ../state/playhead
 import ../state/press { can_begin_drag, held_press }
@@ -10,6 +11,7 @@ import ./lanes { Bar, Diamond, Lane, middle_of, percent }
 data Hold { marker: Marker, frame: Size, client_x: F64 }
 
 pub view ClipLane(
+  clip: Clip,
   title: Str,
   icon: icons.Drawing,
   span: Span,
@@ -17,7 +19,6 @@ pub view ClipLane(
   marks: [Frame] = [],
   is_selected: Bool,
   on.pick,
-  on.retime: Retime,
 ) {
   live press = held_press<Hold>()
 
@@ -35,7 +36,8 @@ pub view ClipLane(
     if not @press.has_moved { return }
     shift = distance / event.width * F64(editor.recording.frames)
     playhead.seek((F64(held.frame) + shift).round().to_int_clamped(0, playhead.last_frame))
-    on.retime(Retime { marker: held.marker, from: held.frame, to: playhead.frame })
+    retime = Retime { clip, marker: held.marker, from: held.frame, to: playhead.frame }
+    drag.show(project => retime.apply(edit project))
   }
 
   fn release(is_kept: Bool) {

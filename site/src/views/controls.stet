@@ -1,8 +1,10 @@
 // Small controls that several parts of the page share.
 import browser
 import icons { Icon }
-import ../state/playhead
+import ../rules/recording { screen }
+import ../rules/rect { Pixel }
 import ../rules/span { Frame, Span }
+import ../state/playhead
 import ./typing { leave_field_at_click }
 
 pub view IconButton(icon: icons.Drawing, label: Str, ...button) {
@@ -41,6 +43,24 @@ pub view EagerNumberField(label: Str, number: Int, least: Int, most: Int, on.set
 
 view NumberInput(label: Str, least: Int, most: Int, ...input) {
   <label>{label}<input type="number" min={least} max={most} .../></label>
+}
+
+// The top left corner of a mask or a window, which may be off the screen.
+pub view CornerFields(corner: Pixel, on.set: Pixel) {
+  <NumberField
+    label="X"
+    number={corner.x}
+    least={-screen.width()}
+    most={screen.width()}
+    on.set={on.set(Pixel { ..corner, x: value })}
+  />
+  <NumberField
+    label="Y"
+    number={corner.y}
+    least={-screen.height()}
+    most={screen.height()}
+    on.set={on.set(Pixel { ..corner, y: value })}
+  />
 }
 
 pub view SpanFields(span: Span, on.set: Span) {

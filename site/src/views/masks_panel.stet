@@ -7,7 +7,7 @@ import ../state/editor
 import ../state/masks
 import ../state/playhead
 import ../state/selection
-import ./controls { IconButton, Keyframes, NumberField, SpanFields }
+import ./controls { CornerFields, IconButton, Keyframes, NumberField, SpanFields }
 
 pub view MasksPanel() {
   <div class="intro">
@@ -61,35 +61,23 @@ view MaskDetail(mask: Mask, frame: Int) {
 }
 
 view BoxFields(box: Rect) {
-  (across, down) = (screen.width(), screen.height())
-
   <div class="fields">
-    <NumberField
-      label="X"
-      number={box.left}
-      least={-across}
-      most={across}
-      on.set={masks.place(box.moved(value - box.left, 0))}
-    />
-    <NumberField
-      label="Y"
-      number={box.top}
-      least={-down}
-      most={down}
-      on.set={masks.place(box.moved(0, value - box.top))}
+    <CornerFields
+      corner={box.corner()}
+      on.set={masks.place(Rect(value.x, value.y, box.width(), box.height()))}
     />
     <NumberField
       label="Width"
       number={box.width()}
       least={1}
-      most={across}
+      most={screen.width()}
       on.set={masks.place(Rect { ..box, right: box.left + value })}
     />
     <NumberField
       label="Height"
       number={box.height()}
       least={1}
-      most={down}
+      most={screen.height()}
       on.set={masks.place(Rect { ..box, bottom: box.top + value })}
     />
   </div>

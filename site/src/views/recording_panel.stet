@@ -3,6 +3,7 @@ import icons { Icon }
 import extra/sortable { Sortable }
 import widgets/menus
 import ../rules/recording { MockWindow, Pose, screen }
+import ../rules/rect { Pixel }
 import ../rules/revision { least_height, least_width }
 import ../rules/span { Frame }
 import ../samples/apps { App }
@@ -10,7 +11,7 @@ import ../state/editor
 import ../state/playhead
 import ../state/selection
 import ../state/windows
-import ./controls { FrameButtons, IconButton, Keyframes, NumberField, SpanFields }
+import ./controls { CornerFields, FrameButtons, IconButton, Keyframes, NumberField, SpanFields }
 import ./length_field { LengthField }
 import ./rows { Rows }
 
@@ -101,22 +102,10 @@ view WindowSizeFields(window: MockWindow) {
 }
 
 view PoseFields(pose: Pose, max_scroll: Int) {
-  (across, down) = (screen.width(), screen.height())
-
   <div class="fields">
-    <NumberField
-      label="X"
-      number={pose.x}
-      least={-across}
-      most={across}
-      on.set={windows.place(Pose { ..pose, x: value })}
-    />
-    <NumberField
-      label="Y"
-      number={pose.y}
-      least={-down}
-      most={down}
-      on.set={windows.place(Pose { ..pose, y: value })}
+    <CornerFields
+      corner={Pixel { x: pose.x, y: pose.y }}
+      on.set={windows.place(Pose { ..pose, x: value.x, y: value.y })}
     />
     <NumberField
       label="Scroll"

@@ -3,9 +3,7 @@ import icons { Icon }
 import ../rules/audit { Leak, Verdict, judge }
 import ../rules/mask { Mask }
 import ../rules/recording { Field, MockWindow }
-import ../rules/retime { Retime }
 import ../rules/span { frames_a_second }
-import ../state/drag
 import ../state/editor
 import ../state/fixes
 import ../state/playhead
@@ -107,31 +105,20 @@ view ProposalLane() {
 }
 
 view MaskLane(mask: Mask) {
-  fn retime(change: Retime) {
-    drag.show(
-      project => project.change_mask(mask.id, it => change.apply(edit it.span, edit it.path))
-    )
-  }
-
   <ClipLane
+    clip={:mask(mask.id)}
     title={mask.name}
     icon={icons.rectangle_horizontal}
     span={mask.span}
     frames={mask.path.frames()}
     is_selected={selection.mask?.id == mask.id}
     on.pick={selection.choose_mask(mask.id)}
-    on.retime={retime(value)}
   />
 }
 
 view WindowLane(window: MockWindow) {
-  fn retime(change: Retime) {
-    drag.show(
-      project => project.change_window(window.id, it => change.apply(edit it.span, edit it.path))
-    )
-  }
-
   <ClipLane
+    clip={:window(window.id)}
     title={window.title}
     icon={icons.app_window}
     span={window.span}
@@ -139,7 +126,6 @@ view WindowLane(window: MockWindow) {
     marks={window.marks}
     is_selected={selection.window?.id == window.id}
     on.pick={selection.choose_window(window.id)}
-    on.retime={retime(value)}
   />
 }
 
