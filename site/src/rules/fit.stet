@@ -97,15 +97,10 @@ fn settle(edit path: Track<KeyRect>, edit misses: List<Int>, targets: [Target], 
 
   frame = targets[at].frame
   path.set(frame, targets[at].ideal)
-  (after, before) = path.neighbors(frame)
-  prove every target in targets {
-    after < target.frame < before or box_on(path, target.frame) == box_on(old path, target.frame)
-  } by {
-    if not (after < target.frame < before) { box_stays(path, old path, frame, target.frame) }
-  }
-
+  proof far_boxes_stay(path, old path, frame, targets)
+  (earlier, later) = path.neighbors(frame)
   for i, target in targets {
-    if after < target.frame < before { misses[i] = target.miss(path) }
+    if earlier < target.frame < later { misses[i] = target.miss(path) }
   }
 }
 
@@ -119,20 +114,34 @@ fn remove_if_needless(edit path: Track<KeyRect>, frame: Int, targets: [Target]) 
 
   var simpler = copy path
   simpler.remove(frame)
-  (after, before) = path.neighbors(frame)
-  prove every target in targets {
-    after < target.frame < before or box_on(path, target.frame) == box_on(simpler, target.frame)
-  } by {
-    if not (after < target.frame < before) { box_stays(path, simpler, frame, target.frame) }
+  proof far_boxes_stay(path, simpler, frame, targets)
+
+  // Taking a keyframe away moves no box beyond its neighbors, so only a target between them can
+  // need it. Looking at the rest would make a long path slow to fit.
+  (earlier, later) = path.neighbors(frame)
+  is_needed = targets.any(target => earlier < target.frame < later and target.miss(simpler) > 0)
+  if not is_needed { path = simpler }
+}
+
+// Setting or removing a keyframe moves a target's box only between the keyframes next to it.
+proof fn far_boxes_stay(one: Track<KeyRect>, other: Track<KeyRect>, frame: Int, targets: [Target]) {
+  require one.differs_only_on(frame, other)
+  claim every target in targets {
+    (earlier, later) = one.neighbors(frame)
+    earlier < target.frame < later or box_on(one, target.frame) == box_on(other, target.frame)
   }
 
-  is_needed = targets.any(target => after < target.frame < before and target.miss(simpler) > 0)
-  if not is_needed { path = simpler }
+  prove every target in targets {
+    not one.has_key_on_the_way(target.frame, frame)
+      or box_on(one, target.frame) == box_on(other, target.frame)
+  } by {
+    if one.has_key_on_the_way(target.frame, frame) { box_stays(one, other, frame, target.frame) }
+  }
 }
 
 spec fn are_the_misses(misses: [Int], targets: [Target], path: Track<KeyRect>) -> Bool {
   misses.size == targets.size
-    and (every at, target in targets { target.is_missed_by(misses[at], path) })
+    and (every at, target in targets { target.is_measured_by(misses[at], path) })
 }
 
 pub spec fn Target.is_met_by(self, path: Track<KeyRect>) -> Bool {
@@ -144,14 +153,15 @@ spec fn Target.is_settled_by(self, path: Track<KeyRect>) -> Bool {
   any key in path.keys { key.frame == @frame and key.value == @ideal }
 }
 
-// What `fit` needs of a measure of how far a path misses.
-spec fn Target.is_missed_by(self, miss: Int, path: Track<KeyRect>) -> Bool {
+// What `fit` needs of a measure of how far a path misses. At 0 the target is met, and above 0 it
+// has no keyframe of its own yet, so that setting one makes headway.
+spec fn Target.is_measured_by(self, miss: Int, path: Track<KeyRect>) -> Bool {
   if miss <= 0 { @is_met_by(path) } else { not @is_settled_by(path) }
 }
 
 // How far the path is from the ideal, or 0 if it meets the target.
 fn Target.miss(self, path: Track<KeyRect>) -> Int {
-  claim @is_missed_by(result, path)
+  claim @is_measured_by(result, path)
 
   box = box_on(path, @frame)
   gap = distance(box, @ideal)
