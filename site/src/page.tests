@@ -7,19 +7,28 @@ pub fn drawn_box(tab: BrowserTab, selector: Str) -> Text {
   ["x", "y", "width", "height"].map(name => tab.attribute(target, name) else "?").join(" ")
 }
 
-pub fn listed_leaks(tab: BrowserTab) -> List<Text> { tab.texts(css(".leaks .summary")) }
-
-// Each leak's field and frames, as the list gives them. This leaves Recording open.
-pub fn leak_ranges(tab: BrowserTab) -> List<Text> {
+// Reads something with the Leaks panel open, and then goes back to the panel that was.
+fn under_leaks<T>(tab: BrowserTab, read: fn() -> T) -> T {
+  panel = tab.texts(css("aside [role=tab][aria-selected=true]"))[0]
+  if panel == "Leaks" { return read() }
   tab.click(role(:tab, "Leaks"))
-  found = tab.texts(css(".leaks .what"))
-  tab.click(role(:tab, "Recording"))
+  found = read()
+  tab.click(role(:tab, panel))
   found
+}
+
+pub fn listed_leaks(tab: BrowserTab) -> List<Text> {
+  under_leaks(tab, () => tab.texts(css(".leaks .summary")))
 }
 
 pub fn verdict(tab: BrowserTab) -> Text { tab.texts(css(".verdict h2, .verdict p")).join(": ") }
 
-pub fn mask_count(tab: BrowserTab) -> Int { tab.count(css("[aria-label^='Lane of']")) }
+// While Recording is open, the timeline's lanes are the windows' and not the masks'.
+pub fn mask_count(tab: BrowserTab) -> Int {
+  lanes = css("[aria-label^='Lane of']")
+  if tab.is_visible("Add window") { return under_leaks(tab, () => tab.count(lanes)) }
+  tab.count(lanes)
+}
 
 // What some fields hold.
 pub fn values(tab: BrowserTab, fields: [Str]) -> Text {

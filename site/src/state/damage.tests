@@ -1,6 +1,6 @@
 // What the page makes of saved work that has been damaged.
 import json
-import test_tabs { BrowserTab, open_tab, role }
+import test_tabs { BrowserTab, open_tab }
 import ../page { choose, listed_leaks, mask_count, says_unreadable }
 import ../rules/rect { Rect }
 import ../rules/recording { Pose }
@@ -22,10 +22,9 @@ fn damage(tab: BrowserTab, sound: Str, damaged: Str) {
   tab.reload()
 }
 
-// The masks and the leaks of a recording, and whether it has the warning.
+// Opens a recording, and gives its masks, its leaks and whether it has the warning.
 fn look_at(tab: BrowserTab, title: Str) -> (Int, Int, Bool) {
   choose(tab, title)
-  tab.click(role(:tab, "Leaks"))
   (mask_count(tab), listed_leaks(tab).size, says_unreadable(tab))
 }
 

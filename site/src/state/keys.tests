@@ -55,12 +55,6 @@ fn hold(tab: BrowserTab, held: Held) {
   }
 }
 
-fn leaks_now(tab: BrowserTab) -> List<Text> {
-  if tab.is_visible(role(:dialog)) { tab.click("Close") }
-  tab.click(role(:tab, "Leaks"))
-  listed_leaks(tab)
-}
-
 test "whatever key is pressed in a drag, what's judged after it is what was saved" {
   set_time_limit(120s)
   tab = open_tab("/")
@@ -74,7 +68,8 @@ test "whatever key is pressed in a drag, what's judged after it is what was save
   }
 
   tab.pointer_up()
-  shown = leaks_now(tab)
+  if tab.is_visible(role(:dialog)) { tab.click("Close") }
+  shown = listed_leaks(tab)
   tab.reload()
-  expect leaks_now(tab) == shown
+  expect listed_leaks(tab) == shown
 }

@@ -1,6 +1,6 @@
 import json
 import test_tabs { BrowserTab, css, open_tab, role }
-import ../page { choose, drag, drawn_box, leak_ranges, seek, verdict }
+import ../page { choose, drag, drawn_box, listed_leaks, seek, verdict }
 
 with test_tabs
 
@@ -17,9 +17,9 @@ test "a field leaks while its window has the latest mark, even over one that ope
   tab = open_tab("/")
   tab.click("Fix all")
   bring_to_front(tab, "Help desk", 220)
-  expect leak_ranges(tab) == ["Card frames 220–239"]
+  expect listed_leaks(tab) == ["Card frames 220–239 20 frames"]
   bring_to_front(tab, "Notice", 221)
-  expect leak_ranges(tab) == ["Card frame 220"]
+  expect listed_leaks(tab) == ["Card frame 220 1 frame"]
 
   tab.click("Remove mark 221")
   tab.click("Help desk, mark 220")
@@ -29,32 +29,32 @@ test "a field leaks while its window has the latest mark, even over one that ope
   expect tab.count(css(".lane .mark")) == 0
 
   bring_to_front(tab, "Help desk", 190)
-  expect leak_ranges(tab) == ["Card frames 200–239"]
+  expect listed_leaks(tab) == ["Card frames 200–239 40 frames"]
 }
 
 test "the list settles two marks on one frame" {
   tab = open_tab("/")
   choose(tab, "Rotating an API key")
-  as_it_came = leak_ranges(tab)
+  as_it_came = listed_leaks(tab)
   bring_to_front(tab, "Terminal", 110)
-  expect leak_ranges(tab) == [
-    "Old key frames 0–39",
-    "Owner frames 0–109",
-    "Webhook frames 0–139",
-    "New key frames 40–98",
-    "New key frames 110–239",
-    "Owner frames 147–239",
-    "Webhook frames 147–239",
+  expect listed_leaks(tab) == [
+    "Old key frames 0–39 40 frames",
+    "Owner frames 0–109 110 frames",
+    "Webhook frames 0–139 140 frames",
+    "New key frames 40–98 59 frames",
+    "New key frames 110–239 130 frames",
+    "Owner frames 147–239 93 frames",
+    "Webhook frames 147–239 93 frames",
   ]
 
   bring_to_front(tab, "Bot settings", 110)
-  expect leak_ranges(tab) == as_it_came
+  expect listed_leaks(tab) == as_it_came
   expect as_it_came == [
-    "Old key frames 0–39",
-    "Owner frames 0–239",
-    "Webhook frames 0–239",
-    "New key frames 40–98",
-    "New key frames 142–239",
+    "Old key frames 0–39 40 frames",
+    "Owner frames 0–239 240 frames",
+    "Webhook frames 0–239 240 frames",
+    "New key frames 40–98 59 frames",
+    "New key frames 142–239 98 frames",
   ]
 }
 
@@ -82,7 +82,7 @@ test "a mark is saved, is one step of Undo, and counts in the export and the fix
   tab.reload()
   for _ in 0..2 { bring_to_front(tab, "Help desk", 220) }
   tab.click("Undo")
-  expect leak_ranges(tab).is_empty() and tab.is_disabled("Undo")
+  expect listed_leaks(tab).is_empty() and tab.is_disabled("Undo")
   tab.click("Redo")
   tab.reload()
 
@@ -90,5 +90,6 @@ test "a mark is saved, is one step of Undo, and counts in the export and the fix
   leak = json.parse(tab.downloads()[0].text()).at("leaks").item(0)
   expect leak.raw().json().replace(" ", "").replace("\n", "")
     == `{"field":"Card","frames":{"first":220,"last":239}}`
-  expect leak_ranges(tab).is_empty() and tab.is_visible("Help desk, mark 220")
+  tab.click(role(:tab, "Recording"))
+  expect listed_leaks(tab).is_empty() and tab.is_visible("Help desk, mark 220")
 }

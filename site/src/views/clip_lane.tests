@@ -1,5 +1,5 @@
 import test_tabs { BrowserTab, css, open_tab, role }
-import ../page { keyframes, leak_ranges, listed_leaks, pull_lane, values, verdict }
+import ../page { keyframes, listed_leaks, pull_lane, values, verdict }
 
 with test_tabs
 
@@ -27,15 +27,21 @@ test "a keyframe is dragged to another frame, but not onto its neighbor" {
 test "a window's end and its keyframe are dragged too, and the leaks follow" {
   tab = open_tab("/")
   tab.click(role(:tab, "Recording"))
-  untouched: List<Text> = ["Address frames 20–299", "Email frames 42–60", "Email frames 66–83"]
+  untouched: List<Text> = [
+    "Address frames 20–299 280 frames",
+    "Email frames 42–60 19 frames",
+    "Email frames 66–83 18 frames",
+  ]
   slide(tab, "Notice", 241.0, -10.0)
   expect values(tab, ["First frame", "Last frame"]) == "200 229"
-  expect leak_ranges(tab) == untouched + ["Phone frames 134–299", "Card frames 230–240"]
+  expect listed_leaks(tab)
+    == untouched + ["Phone frames 134–299 166 frames", "Card frames 230–240 11 frames"]
 
   tab.click("Undo")
   slide(tab, "Live chat", 130.5, 10.0)
   expect keyframes(tab) == ["140", "170"]
-  expect leak_ranges(tab) == untouched + ["Phone frames 143–299", "Card frame 240"]
+  expect listed_leaks(tab)
+    == untouched + ["Phone frames 143–299 157 frames", "Card frame 240 1 frame"]
 }
 
 test "a press on a lane becomes a drag past three pixels, and stays one if it comes back" {

@@ -1,5 +1,5 @@
 import test_tabs { BrowserTab, css, open_tab, role }
-import ../page { choose, enter, seek }
+import ../page { choose, enter, seek, values }
 import ../rules/video { Video }
 import ../samples/samples { Sample }
 
@@ -158,7 +158,7 @@ test "a size changes only the export, and lasts for every recording until a relo
   expect tab.is_disabled("Undo")
   tab.click("Select Email mask")
   seek(tab, 40)
-  expect ["X", "Y", "Width", "Height"].map(field => tab.value(field)).join(" ") == "155 349 202 30"
+  expect values(tab, ["X", "Y", "Width", "Height"]) == "155 349 202 30"
 
   tab.click("Export")
   tab.click("Fix all first")

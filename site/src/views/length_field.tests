@@ -1,6 +1,8 @@
 import json
 import test_tabs { BrowserTab, css, open_tab, role }
-import ../page { drawn_box, enter, leak_ranges, mask_count, says_unreadable, seek, verdict }
+import ../page {
+  drawn_box, enter, listed_leaks, mask_count, says_unreadable, seek, values, verdict,
+}
 
 with test_tabs
 
@@ -15,10 +17,8 @@ fn asks_about(tab: BrowserTab, names: Str) -> Bool {
 
 // The length, and how many windows and masks there are.
 fn contents(tab: BrowserTab) -> (Text, Int, Int) {
-  tab.click(role(:tab, "Masks"))
-  masks = mask_count(tab)
   tab.click(role(:tab, "Recording"))
-  (tab.value("Length"), tab.count(css(".windows .summary")), masks)
+  (tab.value("Length"), tab.count(css(".windows .summary")), mask_count(tab))
 }
 
 // What some fields say of a window or a mask, on each of some frames.
@@ -27,7 +27,7 @@ fn numbers(tab: BrowserTab, owner: Str, fields: [Str], frames: [Int]) -> List<Te
   tab.click("Select {owner}")
   frames.map(frame => {
     seek(tab, frame)
-    fields.map(field => tab.value(field)).join(" ")
+    values(tab, fields)
   })
 }
 
@@ -45,18 +45,18 @@ test "a recording is cut in the middle of a scroll, and then held on its last fr
   set_length(tab, "60")
   tab.click("Change length")
   expect contents(tab) == ("60", 2, 4)
-  expect leak_ranges(tab) == ["Address frames 20–59", "Email frames 42–59"]
+  expect listed_leaks(tab) == ["Address frames 20–59 40 frames", "Email frames 42–59 18 frames"]
   expect numbers(tab, "Help desk", ["Scroll"], [50, 59]) == ["18", "55"]
   expect numbers(tab, "Email mask", box_fields, [50, 59]) == ["155 317 202 30", "155 288 202 31"]
 
   set_length(tab, "100")
   expect tab.is_visible("100 frames, or 3.33 seconds")
-  expect leak_ranges(tab) == ["Address frames 20–99", "Email frames 42–99"]
+  expect listed_leaks(tab) == ["Address frames 20–99 80 frames", "Email frames 42–99 58 frames"]
   expect numbers(tab, "Help desk", ["Scroll"], [99]) == ["55"]
   expect numbers(tab, "Email mask", box_fields, [99]) == ["155 288 202 31"]
 
   for _ in 0..2 { tab.click("Undo") }
-  expect contents(tab) == ("300", 3, 5) and leak_ranges(tab).size == 5
+  expect contents(tab) == ("300", 3, 5) and listed_leaks(tab).size == 5
 }
 
 test "the longest recording is a minute, and only what was on at the end runs on" {
@@ -71,12 +71,12 @@ test "the longest recording is a minute, and only what was on at the end runs on
   })
 
   expect ends == ["1799", "150", "239"]
-  expect leak_ranges(tab) == [
-    "Address frames 20–1799",
-    "Email frames 42–60",
-    "Email frames 66–83",
-    "Phone frames 134–1799",
-    "Card frame 240",
+  expect listed_leaks(tab) == [
+    "Address frames 20–1799 1,780 frames",
+    "Email frames 42–60 19 frames",
+    "Email frames 66–83 18 frames",
+    "Phone frames 134–1799 1,666 frames",
+    "Card frame 240 1 frame",
   ]
   expect tab.bounding_box("Leak of Card, frame 240").width >= 4.0
 
@@ -98,7 +98,7 @@ test "a cut before every keyframe leaves things where they stood" {
     all = List.filled_by(30, frame => Int(frame))
     expect numbers(tab, "Help desk", ["X", "Y", "Scroll"], all).all(pose => pose == "48 56 0")
     expect numbers(tab, "Email mask", box_fields, all).all(box => box == "155 349 202 30")
-    expect leak_ranges(tab) == ["Address frames 20–29"] and not says_unreadable(tab)
+    expect listed_leaks(tab) == ["Address frames 20–29 10 frames"] and not says_unreadable(tab)
   }
 }
 

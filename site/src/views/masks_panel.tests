@@ -31,7 +31,6 @@ test "a mask that's a pixel too narrow on one frame, or ends a frame early, is c
   expect verdict(tab).starts_with("5 leaks")
   enter(tab, "Width", "142")
   enter(tab, "Last frame", "298")
-  tab.click(role(:tab, "Leaks"))
   expect listed_leaks(tab).filter(leak => leak.starts_with("Name"))
     == ["Name frame 55 1 frame", "Name frame 299 1 frame"]
 }

@@ -3,13 +3,6 @@ import ../page { add_window, choose, drag, drawn_box, enter, listed_leaks, seek,
 
 with test_tabs
 
-fn leaks_of(tab: BrowserTab, field: Str) -> List<Text> {
-  tab.click(role(:tab, "Leaks"))
-  found = listed_leaks(tab).filter(leak => leak.starts_with(field))
-  tab.click(role(:tab, "Recording"))
-  found
-}
-
 test "a recording is built from an empty desktop, which isn't called safe" {
   tab = open_tab("/")
   choose(tab, "Your own recording")
@@ -19,7 +12,7 @@ test "a recording is built from an empty desktop, which isn't called safe" {
   tab.click("Country: United States")
   tab.click("Phone: +1 202 555 0147")
   enter(tab, "First frame", "10")
-  expect leaks_of(tab, "")
+  expect listed_leaks(tab)
     == ["Country frames 10–299 290 frames", "Address frames 10–299 290 frames"]
   tab.click("Delete window")
   expect verdict(tab).starts_with("No private fields")
@@ -27,11 +20,13 @@ test "a recording is built from an empty desktop, which isn't called safe" {
 
 test "a window that's sent to the back stops hiding a field" {
   tab = open_tab("/")
-  expect leaks_of(tab, "Card") == ["Card frame 240 1 frame"]
+  expect listed_leaks(tab).filter(leak => leak.starts_with("Card")) == ["Card frame 240 1 frame"]
+  tab.click(role(:tab, "Recording"))
   tab.drag("Edit Notice", "Edit Help desk")
   expect tab.texts(css(".windows .summary"))
     == ["Live chat 2 private", "Help desk 3 private", "Notice 0 private"]
-  expect leaks_of(tab, "Card") == ["Card frames 200–240 41 frames"]
+  expect listed_leaks(tab).filter(leak => leak.starts_with("Card"))
+    == ["Card frames 200–240 41 frames"]
 }
 
 test "a window and its scroll bar are dragged on the stage" {

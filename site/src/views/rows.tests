@@ -1,5 +1,5 @@
 import test_tabs { BrowserTab, css, open_tab, role }
-import ../page { add_window, choose, drawn_box, enter, leak_ranges, seek, verdict }
+import ../page { add_window, choose, drawn_box, enter, listed_leaks, seek, verdict }
 
 with test_tabs
 
@@ -31,7 +31,7 @@ test "a form of one's own is built, and its leaks follow each edit" {
     ("Title", "Orders"), ("X", "100"), ("Y", "50"), ("Width", "400"), ("Height", "200"),
   ])
   for _ in 0..2 { tab.click("Add row") }
-  expect leak_ranges(tab) == ["Field 1 frames 0–299", "Field 2 frames 0–299"]
+  expect listed_leaks(tab) == ["Field 1 frames 0–299 300 frames", "Field 2 frames 0–299 300 frames"]
   tab.click("Field 1: Stand-in value")
   enter_all(tab, [("Label of row 1", "Order 77"), ("Value of row 1", "")])
   enter_all(tab, [("Label of row 2", "Email"), ("Value of row 2", "ann@example.com")])
@@ -40,7 +40,8 @@ test "a form of one's own is built, and its leaks follow each edit" {
   tab.click(role(:tab, "Masks"))
   tab.click("Add mask")
   enter_all(tab, [("X", "212"), ("Y", "130"), ("Width", "147"), ("Height", "24")])
-  expect leak_ranges(tab).is_empty() and verdict(tab).starts_with("Every private field is safe")
+  expect listed_leaks(tab).is_empty() and verdict(tab).starts_with("Every private field is safe")
+  tab.click(role(:tab, "Recording"))
   enter(tab, "Value of row 2", "anna@example.com")
   expect leaking_pixels(tab) == ["216 pixels show on frame 0."]
   enter(tab, "Width", "260")
@@ -71,8 +72,8 @@ test "refusals add no step to Undo, and names follow a new title and label" {
   tab.click("Redo")
 
   enter_all(tab, [("Title", "Billing"), ("Label of row 4", "Street")])
-  expect leak_ranges(tab) == ["Phone (Live chat)", "Address", "Phone (Billing)", "Street"].map(
-    name => "{name} frames 0–299"
+  expect listed_leaks(tab) == ["Phone (Live chat)", "Address", "Phone (Billing)", "Street"].map(
+    name => "{name} frames 0–299 300 frames"
   )
 }
 
@@ -82,9 +83,9 @@ test "a heading can't be ticked until it has a value" {
   expect tab.is_visible("A row with no value is a heading, and can't be private.")
   expect not tab.is_checked(role(:checkbox, "Saving your changes…"))
   enter(tab, "Value of row 1", "1")
-  expect leak_ranges(tab).is_empty()
+  expect listed_leaks(tab).is_empty()
   tab.click("Saving your changes…: 1")
-  expect leak_ranges(tab) == ["Saving your changes… frames 0–299"]
+  expect listed_leaks(tab) == ["Saving your changes… frames 0–299 300 frames"]
 }
 
 test "a row is moved by the keys, keeps the focus, and takes its tick along" {
@@ -96,7 +97,7 @@ test "a row is moved by the keys, keeps the focus, and takes its tick along" {
 
   expect drawn_labels(tab) == ["You", "Country", "Address", "Phone", "Customer"]
   expect tab.is_focused("Move Phone") and tab.value("Label of row 4") == "Phone"
-  expect leak_ranges(tab) == ["Address frames 0–299", "Phone frames 0–299"]
+  expect listed_leaks(tab) == ["Address frames 0–299 300 frames", "Phone frames 0–299 300 frames"]
   tab.click("Undo")
   expect drawn_labels(tab) == ["You", "Country", "Phone", "Address", "Customer"]
 }
@@ -120,5 +121,6 @@ test "deleting rows leaves a window scrolled where it was, and the masks too" {
   enter(tab, "X", "50")
   expect tab.value("Scroll") == "144"
   expect drawn_box(tab, ".mask[width='202']") == "155 205 202 30"
-  expect leak_ranges(tab) == ["Address frames 20–299", "Phone frames 134–299"]
+  expect listed_leaks(tab)
+    == ["Address frames 20–299 280 frames", "Phone frames 134–299 166 frames"]
 }

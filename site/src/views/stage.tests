@@ -18,7 +18,6 @@ test "a mask is drawn backward over a field, and then dragged after it" {
   expect tab.texts(css(".keyframes button")) == ["130", "170", "Remove keyframe"]
 
   // The window eases and the mask doesn't, so the field slips out on each side of half way.
-  tab.click(role(:tab, "Leaks"))
   expect listed_leaks(tab).count(leak => leak.starts_with("Address")) == 2
 }
 
