@@ -1,13 +1,13 @@
 // What the page makes of saved work that has been damaged.
 import json
-import test_tabs { BrowserTab, open_tab }
+import test_tabs { BrowserTab, TabStorageArea, open_tab }
 import ../page { choose, listed_leaks, mask_count, says_unreadable }
 import ../rules/rect { Rect }
 import ../rules/recording { Pose }
 import ../rules/track { Track }
 import ../samples/apps { App }
 import ../samples/samples { Sample }
-import ./work { entry_for }
+import ./fixtures { entry_for }
 
 with test_tabs
 
@@ -159,4 +159,50 @@ test "work whose list of recordings is misnamed opens as new, with the warning o
     (masks, _, has_warning) = look_at(tab, sample.title)
     expect masks == sample.project().masks.size and has_warning
   }
+}
+
+test "damaged work is reported until an edit sets it aside, whichever release saved it" {
+  set_time_limit(120s)
+  tab = open_tab("/")
+  tab.click("Fix all")
+  expect not says_unreadable(tab)
+  saved = tab.stored(:unsent, "work") else panic("it was saved")
+  (sound, damaged) = each(
+    (`"frame":85`, `"frame":1`),       // Keyframes are out of order.
+    (`"right":303`, `"right":155`),    // A box is empty.
+    (`"bottom":309`, `"bottom":200`),  // A box is inside out.
+    (`"last":199`, `"last":300`),      // A mask outlasts the recording.
+    (`"frame":241`, `"frame":300`),    // So does a keyframe.
+  )
+  area = each(TabStorageArea.unsent, TabStorageArea.local)
+  tab.store(:unsent, "work", none)
+  tab.store(area, "work", saved.replace(sound, damaged))
+  tab.reload()
+  expect listed_leaks(tab).size == 5
+  expect says_unreadable(tab)
+
+  tab.press("m")
+  expect not says_unreadable(tab)
+  entry = json.parse(saved.replace(sound, damaged)).at("edited").item(0).raw().json()
+  expect (tab.stored(:unsent, "work") else "").ends_with(`"set_aside":[` + entry + "]}")
+  if area == :local {
+    expect tab.stored(:local, "work") == saved.replace(sound, damaged)
+  }
+}
+
+test "the page says when saved work can't be read" {
+  tab = open_tab("/")
+  tab.click("Fix all")
+  tab.store(:unsent, "work", `{"edited":[["refund"`)
+  tab.reload()
+  expect says_unreadable(tab)
+
+  // It can't be told apart into recordings, so each has the warning, and any edit sets it all
+  // aside.
+  choose(tab, "Banning a spammer")
+  expect says_unreadable(tab)
+  tab.press("m")
+  choose(tab, "Refunding an order")
+  expect not says_unreadable(tab)
+  expect tab.stored(:unsent, "work.unread") == `{"edited":[["refund"`
 }

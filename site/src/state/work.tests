@@ -1,18 +1,11 @@
 import ../rules/rect { Rect }
 import ../rules/scenes { frames, pin_box, recording_of, still_mask, window_at }
+import ./fixtures { entry_for, first_release_work }
 
 fn edited(sample: Sample) -> Project {
   var project = sample.project()
   project.add_mask(0, Rect(1, 2, 3, 4))
   project
-}
-
-// The text that the page saves for one recording.
-pub fn entry_for(sample: Sample, project: Project) -> Text {
-  var work = Work {}
-  work.edited[sample] = project
-  entries = json.try_decode<Entries>(json.encode(work)) else panic("it was just written")
-  entries.edited[0].json()
 }
 
 fn entry(sample: Sample) -> Text { entry_for(sample, edited(sample)) }
@@ -61,8 +54,6 @@ test "a slip anywhere in an entry costs no other, if the entry is still JSON" (a
   expect work.is_damaged(:api_key) == not work.edited.has(:api_key)
   expect work.is_damaged(:api_key) == (work.set_aside.map(raw => raw.json()) == [middle])
 }
-
-const first_release_work: Str = embed "../samples/first_release_work.json"
 
 test "what the first release saved is still read beside a damaged entry" {
   work = read_work(first_release_work.replace(`{"edited":[`, `{"edited":[["refund",1],`))

@@ -1,3 +1,4 @@
+// Bringing a window to the front, by a mark on a frame.
 import json
 import test_tabs { BrowserTab, css, open_tab, role }
 import ../page { choose, drag, drawn_box, listed_leaks, seek, verdict }
