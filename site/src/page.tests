@@ -1,5 +1,22 @@
 // Helpers for the page tests.
-import test_tabs { BrowserTab, css, role }
+import test_tabs { BrowserTab, TabStorageArea, css, role }
+
+// The page saves under this key in :unsent, and its earlier releases did in :local.
+pub const work_key = "work"
+
+pub fn saved_work(tab: BrowserTab, area: TabStorageArea = :unsent) -> Text {
+  tab.stored(area, work_key) else panic("nothing has been saved")
+}
+
+// The tab takes this as another's save, unless it's made to miss it.
+pub fn store_work(
+  tab: BrowserTab,
+  text: Str?,
+  area: TabStorageArea = :unsent,
+  is_heard: Bool = true,
+) {
+  tab.store(area, work_key, text, is_heard: is_heard)
+}
 
 // The x, y, width and height of a <rect> on the stage.
 pub fn drawn_box(tab: BrowserTab, selector: Str) -> Text {

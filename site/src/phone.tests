@@ -1,6 +1,6 @@
 // Getting round the page on a phone, where a swipe on the picture draws and doesn't scroll.
 import test_tabs { BrowserTab, css, open_blank_tab }
-import ./page { mask_count }
+import ./page { mask_count, saved_work }
 
 with test_tabs
 
@@ -72,7 +72,7 @@ test "on any phone, wherever the page is, a strip of 44 pixels scrolls it and ed
 
   // These are more than the timeline has room for.
   for _ in 0..4 { tab.press("m") }
-  saved = tab.stored(:unsent, "work")
+  saved = saved_work(tab)
   end = min(
     tab.bounding_box(css("main")).height,
     tab.bounding_box(css(".app")).height - F64(height),
@@ -84,5 +84,5 @@ test "on any phone, wherever the page is, a strip of 44 pixels scrolls it and ed
     expect scrolled(tab) > before
   }
 
-  expect scrolled(tab) > 100.0 and tab.stored(:unsent, "work") == saved
+  expect scrolled(tab) > 100.0 and saved_work(tab) == saved
 }

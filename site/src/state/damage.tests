@@ -1,7 +1,9 @@
 // What the page makes of saved work that has been damaged.
 import json
 import test_tabs { BrowserTab, TabStorageArea, open_tab }
-import ../page { choose, listed_leaks, mask_count, says_unreadable }
+import ../page {
+  choose, listed_leaks, mask_count, saved_work, says_unreadable, store_work, work_key,
+}
 import ../rules/rect { Rect }
 import ../rules/recording { Pose }
 import ../rules/track { Track }
@@ -11,14 +13,12 @@ import ./fixtures { entry_for }
 
 with test_tabs
 
-fn saved_text(tab: BrowserTab) -> Text { tab.stored(:unsent, "work") else panic("it was saved") }
-
 // Changes the last place where the saved work has some text, and reloads.
 fn damage(tab: BrowserTab, sound: Str, damaged: Str) {
-  parts = saved_text(tab).split_text(sound).list()
+  parts = saved_work(tab).split_text(sound).list()
   expect parts.size > 1
   last = parts.size - 1
-  tab.store(:unsent, "work", parts[..last].join(sound) + damaged + parts[last])
+  store_work(tab, parts[..last].join(sound) + damaged + parts[last])
   tab.reload()
 }
 
@@ -93,7 +93,7 @@ test "whatever the damage, it costs only its own recordings, and their text is n
   })
 
   tab = open_tab("/")
-  tab.store(:unsent, "work", `{"edited":[` + entries.values().join(",") + `]}`)
+  store_work(tab, `{"edited":[` + entries.values().join(",") + `]}`)
   tab.reload()
 
   // Each is found as it was, despite the edits to those before it, and is then edited too.
@@ -110,7 +110,7 @@ test "whatever the damage, it costs only its own recordings, and their text is n
   }
 
   for sample, entry in entries {
-    expect saved_text(tab).contains(entry) == victims.has(sample)
+    expect saved_work(tab).contains(entry) == victims.has(sample)
   }
 }
 
@@ -138,14 +138,14 @@ test "a name that's misspelled or missing is damage, and never makes a bare fiel
     (`"scroll"`, `"scrolk"`),
   )
   damage(tab, sound, damaged)
-  entry = json.parse(saved_text(tab)).at("edited").item(1).raw().json()
+  entry = json.parse(saved_work(tab)).at("edited").item(1).raw().json()
   expect entry.starts_with(`["refund"`) and entry.contains(damaged)
   expect look_at(tab, "Refunding an order") == (5, 5, true)
   expect look_at(tab, "Rotating an API key") == (5, 0, false)
 
   tab.press("m")
   tab.reload()
-  expect saved_text(tab).contains(entry)
+  expect saved_work(tab).contains(entry)
 }
 
 test "work whose list of recordings is misnamed opens as new, with the warning on each" {
@@ -166,7 +166,7 @@ test "damaged work is reported until an edit sets it aside, whichever release sa
   tab = open_tab("/")
   tab.click("Fix all")
   expect not says_unreadable(tab)
-  saved = tab.stored(:unsent, "work") else panic("it was saved")
+  saved = saved_work(tab)
   (sound, damaged) = each(
     (`"frame":85`, `"frame":1`),       // Keyframes are out of order.
     (`"right":303`, `"right":155`),    // A box is empty.
@@ -175,8 +175,8 @@ test "damaged work is reported until an edit sets it aside, whichever release sa
     (`"frame":241`, `"frame":300`),    // So does a keyframe.
   )
   area = each(TabStorageArea.unsent, TabStorageArea.local)
-  tab.store(:unsent, "work", none)
-  tab.store(area, "work", saved.replace(sound, damaged))
+  store_work(tab, none)
+  store_work(tab, saved.replace(sound, damaged), area: area)
   tab.reload()
   expect listed_leaks(tab).size == 5
   expect says_unreadable(tab)
@@ -184,16 +184,16 @@ test "damaged work is reported until an edit sets it aside, whichever release sa
   tab.press("m")
   expect not says_unreadable(tab)
   entry = json.parse(saved.replace(sound, damaged)).at("edited").item(0).raw().json()
-  expect (tab.stored(:unsent, "work") else "").ends_with(`"set_aside":[` + entry + "]}")
+  expect saved_work(tab).ends_with(`"set_aside":[` + entry + "]}")
   if area == :local {
-    expect tab.stored(:local, "work") == saved.replace(sound, damaged)
+    expect saved_work(tab, area: :local) == saved.replace(sound, damaged)
   }
 }
 
 test "the page says when saved work can't be read" {
   tab = open_tab("/")
   tab.click("Fix all")
-  tab.store(:unsent, "work", `{"edited":[["refund"`)
+  store_work(tab, `{"edited":[["refund"`)
   tab.reload()
   expect says_unreadable(tab)
 
@@ -204,5 +204,5 @@ test "the page says when saved work can't be read" {
   tab.press("m")
   choose(tab, "Refunding an order")
   expect not says_unreadable(tab)
-  expect tab.stored(:unsent, "work.unread") == `{"edited":[["refund"`
+  expect tab.stored(:unsent, "{work_key}.unread") == `{"edited":[["refund"`
 }

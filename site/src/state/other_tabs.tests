@@ -1,7 +1,7 @@
 // Several tabs share one browser's work. test/two_tabs.py and test/busy_tab.py race real ones.
 import random
 import test_tabs { BrowserTab, css, open_tab, role }
-import ../page { choose, enter, listed_leaks, mask_count }
+import ../page { choose, enter, listed_leaks, mask_count, saved_work, store_work }
 import ../samples/samples { Sample }
 
 with test_tabs
@@ -66,8 +66,8 @@ test "a tab changes only for an edit to the recording that it has open" {
 fn miss_a_new_mask(tab: BrowserTab) -> Text {
   elsewhere = open_tab("/", browser: "elsewhere")
   elsewhere.press("m")
-  saved = elsewhere.stored(:unsent, "work") else panic("it was saved")
-  tab.store(:unsent, "work", saved, is_heard: false)
+  saved = saved_work(elsewhere)
+  store_work(tab, saved, is_heard: false)
   saved
 }
 
@@ -137,7 +137,7 @@ test "no edit is saved over work that the tab hasn't seen, and it says so and ca
   tab = busy_tab()
   saved = miss_a_new_mask(tab)
   make(tab, Edit.all[each(0..Edit.all.size)])
-  expect tab.stored(:unsent, "work") == saved
+  expect saved_work(tab) == saved
   expect tab.has_text(css("body"), "Another tab has changed this recording")
   expect not tab.has_text(css("body"), "Closed")
   expect mask_count(tab) == 6 and tab.is_disabled("Undo") and tab.is_disabled("Redo")

@@ -1,5 +1,5 @@
 import test_tabs { open_tab }
-import ../page { choose, listed_leaks, says_unreadable, verdict }
+import ../page { choose, listed_leaks, says_unreadable, store_work, verdict }
 import ./fixtures { first_release_work }
 
 with test_tabs
@@ -34,12 +34,12 @@ test "the work goes on when the browser can't save it" {
 
 test "work that the first release saved is still there" {
   tab = open_tab("/")
-  tab.store(:local, "work", first_release_work)
+  store_work(tab, first_release_work, area: :local)
 
   // An edit to another recording saves everything in its new place.
   if each(false, true) {
     tab.click("Fix all")
-    tab.store(:local, "work", none)
+    store_work(tab, none, area: :local)
     tab.reload()
   }
 

@@ -1,5 +1,5 @@
 import test_tabs { BrowserTab, becomes_true, css, open_tab, role }
-import ../page { keyframes, seek }
+import ../page { keyframes, saved_work, seek }
 
 with test_tabs
 
@@ -78,7 +78,7 @@ test "a press under the fields saves what it would have after Enter, whatever wa
   button = each("Add keyframe", "Remove keyframe", "Bring to front")
   if button == "Bring to front" and panel == "Masks" { return }
 
-  var saved = List<Text?>()
+  var saved = List<Text>()
   for how in ["enter", "mouse", "finger"] {
     tab = tab_editing(panel, owner, how == "finger", browser: how)
     if button == "Remove keyframe" { tab.click("Add keyframe") }
@@ -92,10 +92,10 @@ test "a press under the fields saves what it would have after Enter, whatever wa
     }
 
     expect button != "Add keyframe" or keyframes(tab).has("50")
-    saved.push(tab.stored(:unsent, "work"))
+    saved.push(saved_work(tab))
   }
 
-  expect saved[0] is not none and saved[1] == saved[0]
+  expect saved[1] == saved[0]
   expect saved[2] == saved[0]
 }
 

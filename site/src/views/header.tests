@@ -1,5 +1,5 @@
 import test_tabs { open_tab }
-import ../page { choose, listed_leaks, mask_count }
+import ../page { choose, listed_leaks, mask_count, saved_work }
 
 with test_tabs
 
@@ -26,14 +26,14 @@ test "declining to start over changes nothing, not even Undo or Redo" {
   tab = open_tab("/")
   choose(tab, "Banning a spammer")
   for key in ["m", "m", "ctrl+z"] { tab.press(key) }
-  saved = tab.stored(:unsent, "work")
+  saved = saved_work(tab)
   choose(tab, "Start this recording over")
   expect tab.is_visible("Start “Banning a spammer” over?")
 
   // The page's shortcuts don't reach behind the question.
   for key in ["m", "delete", "ctrl+z"] { tab.press(key) }
   if each(false, true) { tab.click("Cancel") } else { tab.press("escape") }
-  expect not tab.is_visible("Start over") and tab.stored(:unsent, "work") == saved
+  expect not tab.is_visible("Start over") and saved_work(tab) == saved
   tab.click("Redo")
   expect mask_count(tab) == 2 and tab.is_disabled("Redo")
   for _ in 0..2 { tab.click("Undo") }

@@ -3,7 +3,7 @@
 // These tests start a process, so a plain `stet test` leaves them out. test/picture.sh runs them.
 import json
 import test_tabs { browser_only, css, open_tab }
-import ../page { seek }
+import ../page { seek, store_work }
 import ../rules/audit { judge_all, leaks_in_order }
 import ../rules/names { FieldNames }
 import ../rules/project { Project }
@@ -31,7 +31,7 @@ pub const full_size = Device { width: 1344, height: 1401 }
 // the same steps and a resize before each screenshot, which repaints the whole stage.
 pub fn photograph(name: Str, project: Project, frame: Int, devices: [Device]) -> List<Rect> {
   tab = open_tab("/", browser: name)
-  tab.store(:unsent, "work", `{"edited":[["refund",` + json.encode(project) + `]]}`)
+  store_work(tab, `{"edited":[["refund",` + json.encode(project) + `]]}`)
   tab.click("As posted")
   seek(tab, frame)
 

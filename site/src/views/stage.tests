@@ -1,5 +1,7 @@
 import test_tabs { BrowserTab, css, open_tab, role }
-import ../page { choose, drag, drawn_box, keyframes, listed_leaks, pull, seek, values, verdict }
+import ../page {
+  choose, drag, drawn_box, keyframes, listed_leaks, pull, saved_work, seek, values, verdict,
+}
 
 with test_tabs
 
@@ -109,7 +111,7 @@ test "a press that follows some typing saves just what it would after Enter" {
     (".ruler .track", 300.0, 10.0),
   )
 
-  var saved = List<Text?>()
+  var saved = List<Text>()
   for how in ["enter", "mouse", "finger"] {
     tab = open_tab("/", browser: how)
     tab.click(role(:tab, panel))
@@ -117,9 +119,9 @@ test "a press that follows some typing saves just what it would after Enter" {
     tab.type(role(:field, field), entry)
     if how == "enter" { tab.press("enter") }
     swipe(tab, css(selector), x, y, how == "finger")
-    saved.push(tab.stored(:unsent, "work"))
+    saved.push(saved_work(tab))
   }
 
-  expect saved[0] is not none and saved[1] == saved[0]
+  expect saved[1] == saved[0]
   expect saved[2] == saved[0]
 }
