@@ -83,6 +83,12 @@ pub fn choose(tab: BrowserTab, item: Str) {
   tab.click(item)
 }
 
+// Opens a mask's or a window's details.
+pub fn open_card(tab: BrowserTab, panel: Str, owner: Str) {
+  tab.click(role(:tab, panel))
+  tab.click("Edit {owner}")
+}
+
 pub fn add_window(tab: BrowserTab, app: Str) {
   tab.click("Add window")
   tab.click(role(:menuitem, app))

@@ -1,7 +1,7 @@
 // Several tabs share one browser's work. test/two_tabs.py and test/busy_tab.py race real ones.
 import random
 import test_tabs { BrowserTab, css, open_tab, role }
-import ../page { choose, enter, listed_leaks, mask_count, saved_work, store_work }
+import ../page { choose, enter, listed_leaks, mask_count, open_card, saved_work, store_work }
 import ../samples/samples { Sample }
 
 with test_tabs
@@ -115,8 +115,7 @@ fn make(tab: BrowserTab, kind: Edit) {
       tab.click(role(:tab, "Masks"))
     }
     :lengthen | :add_row => {
-      tab.click(role(:tab, "Recording"))
-      tab.click("Edit Notice")
+      open_card(tab, "Recording", "Notice")
       if kind == :lengthen { enter(tab, "Length", "400") } else { tab.click("Add row") }
       tab.click(role(:tab, "Masks"))
     }

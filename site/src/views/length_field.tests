@@ -1,7 +1,7 @@
 import json
 import test_tabs { BrowserTab, css, open_tab, role }
 import ../page {
-  drawn_box, enter, listed_leaks, mask_count, says_unreadable, seek, values, verdict,
+  drawn_box, enter, listed_leaks, mask_count, open_card, says_unreadable, seek, values, verdict,
 }
 
 with test_tabs
@@ -124,8 +124,7 @@ test "a mask that another tab moves past the end during the question is asked ab
 
 test "a press that enters a length, and so brings up the question, leaves no drag behind" {
   tab = open_tab("/")
-  tab.click(role(:tab, "Recording"))
-  tab.click("Edit Help desk")
+  open_card(tab, "Recording", "Help desk")
   tab.type("Length", "60")
   tab.point_at(css("#screen"), 200.0, 70.0)
   tab.pointer_down()

@@ -7,7 +7,7 @@ import ../rules/rect { Rect }
 import ../rules/region
 import ../rules/scenes { frames, recording_of, still_mask }
 import ../samples/samples { Sample }
-import ./picture { Screenshots, full_size, half_hidden, labeled, photograph }
+import ./screenshots { Screenshots, full_size, half_hidden, labeled, photograph }
 
 with test_tabs, Screenshots = process("./screenshots.py")
 

@@ -1,5 +1,7 @@
 import test_tabs { BrowserTab, css, open_tab, role }
-import ../page { add_window, choose, drag, drawn_box, enter, listed_leaks, seek, values, verdict }
+import ../page {
+  add_window, choose, drag, drawn_box, enter, listed_leaks, open_card, seek, values, verdict,
+}
 
 with test_tabs
 
@@ -46,8 +48,7 @@ test "a window and its scroll bar are dragged on the stage" {
 
 test "a window's position and scroll stop at their limits, and it says when it's closed" {
   tab = open_tab("/")
-  tab.click(role(:tab, "Recording"))
-  tab.click("Edit Help desk")
+  open_card(tab, "Recording", "Help desk")
   for (field, entry) in [("X", "-5000"), ("Y", "5000"), ("Scroll", "5000")] {
     enter(tab, field, entry)
   }
@@ -60,8 +61,7 @@ test "a window's position and scroll stop at their limits, and it says when it's
 
 test "a window's details fit under the list" {
   tab = open_tab("/")
-  tab.click(role(:tab, "Recording"))
-  tab.click("Edit Help desk")
+  open_card(tab, "Recording", "Help desk")
   expect not tab.overflows_horizontally(role(:tabpanel))
   expect not tab.bounding_box("Edit Help desk").overlaps(tab.bounding_box(css(".detail")))
 }
@@ -85,8 +85,7 @@ test "a blank window is given a title and a size, which stops at its limits" {
 
 test "a title that's empty, too long or taken is refused, with the reason" {
   tab = open_tab("/")
-  tab.click(role(:tab, "Recording"))
-  tab.click("Edit Help desk")
+  open_card(tab, "Recording", "Help desk")
   (title, reason) = each(
     (" \u{3000}", "A title has 1 to 40 characters."),
     ("x".repeat(41), "A title has 1 to 40 characters."),

@@ -1,5 +1,5 @@
 import test_tabs { BrowserTab, css, open_tab, role }
-import ../page { add_window, choose, drawn_box, enter, listed_leaks, seek, verdict }
+import ../page { add_window, choose, drawn_box, enter, listed_leaks, open_card, seek, verdict }
 
 with test_tabs
 
@@ -114,8 +114,7 @@ test "on a phone, rows fit, and are moved and deleted by tapping" {
 
 test "deleting rows leaves a window scrolled where it was, and the masks too" {
   tab = open_tab("/")
-  tab.click(role(:tab, "Recording"))
-  tab.click("Edit Help desk")
+  open_card(tab, "Recording", "Help desk")
   seek(tab, 100)
   for _ in 0..14 { tab.click("Delete row 1") }
   enter(tab, "X", "50")

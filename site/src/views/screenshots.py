@@ -1,5 +1,5 @@
 #!/usr/bin/env python3
-"""Answers the Screenshots port of picture.tests, since a page test can't read an <svg>'s pixels."""
+"""Answers the Screenshots port of screenshots.tests, since a page test can't read an <svg>'s pixels."""
 import functools
 import json
 import os

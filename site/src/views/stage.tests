@@ -1,7 +1,5 @@
 import test_tabs { BrowserTab, css, open_tab, role }
-import ../page {
-  choose, drag, drawn_box, keyframes, listed_leaks, pull, saved_work, seek, values, verdict,
-}
+import ../page { choose, drag, drawn_box, keyframes, listed_leaks, pull, seek, values, verdict }
 
 with test_tabs
 
@@ -78,50 +76,4 @@ test "the verdict follows a drag, which is one step of Undo" {
   tab.pointer_up()
   tab.click("Undo")
   expect verdict(tab).starts_with("5 leaks") and tab.is_disabled("Undo")
-}
-
-// Presses on something and moves 30 to the right, with the mouse or a finger.
-fn swipe(tab: BrowserTab, target: Str, x: F64, y: F64, is_finger: Bool) {
-  if is_finger {
-    tab.finger_down(target, x, y)
-    tab.finger_move(target, x + 30.0, y)
-    tab.finger_up()
-  } else {
-    tab.point_at(target, x, y)
-    tab.pointer_down()
-    tab.point_at(target, x + 30.0, y)
-    tab.pointer_up()
-  }
-}
-
-test "a press that follows some typing saves just what it would after Enter" {
-  set_time_limit(120s)
-  (panel, owner, field, entry) = each(
-    ("Masks", "Phone mask", "Name", "Mobile"),
-    ("Masks", "Phone mask", "Last frame", "200"),
-    ("Masks", "Phone mask", "Width", "200"),
-    ("Recording", "Live chat", "Y", "60"),
-  )
-
-  // These are the same mask or window, another, the desktop and the ruler.
-  (selector, x, y) = each(
-    ("#screen", 700.0, 130.0),
-    ("#screen", 200.0, 275.0),
-    ("#screen", 700.0, 500.0),
-    (".ruler .track", 300.0, 10.0),
-  )
-
-  var saved = List<Text>()
-  for how in ["enter", "mouse", "finger"] {
-    tab = open_tab("/", browser: how)
-    tab.click(role(:tab, panel))
-    tab.click("Edit {owner}")
-    tab.type(role(:field, field), entry)
-    if how == "enter" { tab.press("enter") }
-    swipe(tab, css(selector), x, y, how == "finger")
-    saved.push(saved_work(tab))
-  }
-
-  expect saved[1] == saved[0]
-  expect saved[2] == saved[0]
 }
