@@ -3,9 +3,11 @@
 import json
 import time
 
-import busy_recording
-import cut_recording
-from chromium import COUNT_LEAKS, COUNT_MASKS, FIX_ALL, VERDICT, WORK_KEY, serve_site, tab_with_work
+from support.chromium import (
+    COUNT_LEAKS, COUNT_MASKS, FIX_ALL, VERDICT, WORK_KEY, serve_site, tab_with_work,
+)
+from support.cutting import cut_and_restore, tab_with_cut_recording
+from support.recordings import crossing_windows, random_windows
 
 # The owner's machine took 1.4 seconds before the change, and has to take under five after it. A
 # faster one could meet the five and still be too slow for that.
@@ -55,11 +57,11 @@ def fix_all_after_a_cut(tab, uncut):
     raise AssertionError("the cut made Fix all too slow")
 
 
-def check_the_long_recording(address):
-    with tab_with_work(address, cut_recording.saved_work()) as tab:
+def check_crossing_windows(address):
+    with tab_with_work(address, crossing_windows()) as tab:
         uncut = fix_all(tab)
 
-    with cut_recording.tab_with_cut_recording(address) as tab:
+    with tab_with_cut_recording(address) as tab:
         before = saved_masks(tab)
         fix_all_after_a_cut(tab, uncut)
         after = saved_masks(tab)
@@ -75,18 +77,18 @@ def check_the_long_recording(address):
         assert tab.run(COUNT_MASKS) == 20
 
 
-def check_a_drawn_recording(address, moves):
-    """Its last move runs to the end, so that a cut falls in the middle of it."""
+def check_random_windows(address, moves):
+    """Their last move runs to the end, so that a cut falls in the middle of it."""
     pick_frames = lambda rng: [0, *rng.sample(range(1, 600), moves - 1), 1799]
-    with tab_with_work(address, busy_recording.saved_work(moves, True, pick_frames)) as tab:
+    with tab_with_work(address, random_windows(moves, True, pick_frames)) as tab:
         uncut = fix_all(tab)
         tab.press("Undo")
-        cut_recording.cut_and_restore(tab)
+        cut_and_restore(tab)
         assert sum(len(mask["path"]["keys"]) for mask in saved_masks(tab).values()) > 10_000
         fix_all_after_a_cut(tab, uncut)
 
 
 address = serve_site()
-check_the_long_recording(address)
+check_crossing_windows(address)
 for moves in [1, 3, 30]:
-    check_a_drawn_recording(address, moves)
+    check_random_windows(address, moves)

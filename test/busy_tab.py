@@ -6,7 +6,7 @@ import json
 import threading
 import time
 
-from chromium import (
+from support.chromium import (
     ADD_MASK, COUNT_MASKS, HAS_WARNING, IS_REFUSED, WORK_KEY, button, entering, serve_site,
     tab_with_work,
 )

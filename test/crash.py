@@ -6,18 +6,21 @@ A page test can't do this, since its browser never loses what it has stored.
 import tempfile
 import time
 
-from chromium import ADD_MASK, COUNT_MASKS, browser_that_crashes, serve_site
+from support.chromium import ADD_MASK, COUNT_MASKS, Browser, Tab, serve_site
 
 address = serve_site()
 
 with tempfile.TemporaryDirectory(ignore_cleanup_errors=True) as profile:
-    with browser_that_crashes(profile, address) as tab:
+    with Browser(profile) as browser:
+        tab = Tab(browser, address)
+
         # Chromium writes its local storage 5 seconds after a change, and then not for a minute.
         for count in (5, 6):
             tab.expect(COUNT_MASKS, count)
             tab.run(ADD_MASK)
             time.sleep(8)
         tab.expect(COUNT_MASKS, 7)
+        browser.kill()
 
-    with browser_that_crashes(profile, address) as tab:
-        tab.expect(COUNT_MASKS, 7)
+    with Browser(profile) as browser:
+        Tab(browser, address).expect(COUNT_MASKS, 7)

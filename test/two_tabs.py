@@ -6,10 +6,10 @@ A page test can't do this, since its tabs take turns.
 import contextlib
 import time
 
-from chromium import (
+from support.chromium import (
     ADD_MASK, COUNT_LEAKS, COUNT_MASKS, HAS_WARNING, IS_REFUSED, VERDICT, button, serve_site,
 )
-from cut_recording import tab_with_cut_recording
+from support.cutting import tab_with_cut_recording
 
 
 def says_closed(count):

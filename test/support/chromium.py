@@ -1,4 +1,4 @@
-"""Opens the built site in Chromium, for the scripts in this folder."""
+"""Opens the built site in Chromium, for the scripts in test/."""
 import contextlib
 import functools
 import http.server
@@ -16,6 +16,7 @@ CHROMIUM = os.environ.get("CHROME") or os.environ.get("CHROME_PATH") or shutil.w
 CALL_IDS = itertools.count(1)
 
 WORK_KEY = "stet-account/:unsent/work"
+EARLIER_WORK_KEY = "work"
 VERDICT = """document.querySelector(".verdict p")?.textContent"""
 COUNT_MASKS = """document.querySelectorAll("[aria-label^='Lane of']").length"""
 COUNT_LEAKS = """document.querySelectorAll(".leaks > li").length"""
@@ -49,6 +50,36 @@ def entering(label, value):
     }}"""
 
 
+class Browser:
+    """Chromium, which is closed at the end of a `with`."""
+
+    def __init__(self, profile):
+        flags = ["--headless", "--remote-debugging-pipe", f"--user-data-dir={profile}"]
+        if os.geteuid() == 0:
+            flags.append("--no-sandbox")  # Chromium won't start as root without this.
+        self.process = subprocess.Popen(
+            ["sh", "-c", 'exec "$@" 3<&0 4>&1 >/dev/null 2>&1', "sh", CHROMIUM, *flags],
+            stdin=subprocess.PIPE,
+            stdout=subprocess.PIPE,
+            start_new_session=True,
+        )
+
+    def __enter__(self):
+        return self
+
+    def __exit__(self, *_):
+        # It quits when its pipe is closed, unless a test has failed and left it stuck.
+        self.process.stdin.close()
+        try:
+            self.process.wait(10)
+        except subprocess.TimeoutExpired:
+            self.kill()
+
+    def kill(self):
+        os.killpg(self.process.pid, signal.SIGKILL)
+        self.process.wait()
+
+
 class Tab:
     """The page, driven over Chromium's debugging pipes."""
 
@@ -60,8 +91,8 @@ class Tab:
     def send(self, method, **params):
         """Doesn't wait for the reply."""
         request = {"id": next(CALL_IDS), "method": method, "params": params, **self.session}
-        self.browser.stdin.write(json.dumps(request).encode() + b"\0")
-        self.browser.stdin.flush()
+        self.browser.process.stdin.write(json.dumps(request).encode() + b"\0")
+        self.browser.process.stdin.flush()
         return request["id"]
 
     def call(self, method, **params):
@@ -72,7 +103,7 @@ class Tab:
                 return reply.get("result", {})
 
     def read_byte(self):
-        byte = self.browser.stdout.read(1)
+        byte = self.browser.process.stdout.read(1)
         assert byte, "Chromium stopped"
         return byte
 
@@ -105,32 +136,14 @@ class Tab:
 
 
 @contextlib.contextmanager
-def browser_that_crashes(profile, address):
-    flags = ["--headless", "--remote-debugging-pipe", f"--user-data-dir={profile}"]
-    if os.geteuid() == 0:
-        flags.append("--no-sandbox")  # Chromium won't start as root without this.
-    browser = subprocess.Popen(
-        ["sh", "-c", 'exec "$@" 3<&0 4>&1 >/dev/null 2>&1', "sh", CHROMIUM, *flags],
-        stdin=subprocess.PIPE,
-        stdout=subprocess.PIPE,
-        start_new_session=True,
-    )
-    try:
-        yield Tab(browser, address)
-    finally:
-        os.killpg(browser.pid, signal.SIGKILL)
-        browser.wait()
-
-
-@contextlib.contextmanager
-def tab_with_work(address, work):
+def tab_with_work(address, work, key=WORK_KEY):
     """A tab of a new browser, in which this work has been saved."""
-    with tempfile.TemporaryDirectory(ignore_cleanup_errors=True) as profile:
-        with browser_that_crashes(profile, address) as tab:
-            tab.expect(VERDICT, "1 of 5 fields safe on all 300 frames")
-            tab.run(f"localStorage.setItem('{WORK_KEY}', {json.dumps(work)})")
-            tab.reload()
-            yield tab
+    with tempfile.TemporaryDirectory(ignore_cleanup_errors=True) as profile, Browser(profile) as browser:
+        tab = Tab(browser, address)
+        tab.expect(VERDICT, "1 of 5 fields safe on all 300 frames")
+        tab.run(f"localStorage.setItem('{key}', {json.dumps(work)})")
+        tab.reload()
+        yield tab
 
 
 def serve_site(files=http.server.SimpleHTTPRequestHandler):
