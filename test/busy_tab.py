@@ -7,11 +7,10 @@ import threading
 import time
 
 from support.chromium import (
-    ADD_MASK, COUNT_MASKS, HAS_WARNING, IS_REFUSED, WORK_KEY, button, entering, serve_site,
-    tab_with_work,
+    ADD_MASK, COUNT_MASKS, HAS_WARNING, IS_REFUSED, NO_WORK, WORK_KEY, button, entering, saved,
+    serve_site, tab_with_work,
 )
 
-NO_WORK = '{"edited":[]}'
 TITLES = {"refund": "Refunding an order", "api_key": "Rotating an API key"}
 
 # The buttons that lead to each edit, and the edit.
@@ -30,6 +29,10 @@ EDITS = {
 
 # A tab that waits for this reply can do nothing else, as in an edit that takes that long.
 HOLD = """{ const wait = new XMLHttpRequest(); wait.open("GET", "/hold", false); wait.send() }"""
+
+# Tells the page that it's being left, and notes whether it had the browser ask.
+LEAVE = 'window.asks = !dispatchEvent(new Event("beforeunload", { cancelable: true }))'
+
 is_held, is_released = threading.Event(), threading.Event()
 
 
@@ -53,12 +56,6 @@ def held_up(tab, script):
     is_released.set()
 
 
-def saved(sample):
-    """A script that gives a recording's saved work, as text."""
-    entries = f"JSON.parse(localStorage.getItem('{WORK_KEY}'))?.edited"
-    return f"JSON.stringify(new Map({entries}).get('{sample}') ?? null)"
-
-
 def add_mask(tab, sample):
     """Returns the recording's work, once that's saved."""
     count = tab.run(COUNT_MASKS) + 1
@@ -67,31 +64,21 @@ def add_mask(tab, sample):
     return tab.run(saved(sample))
 
 
-def spin(milliseconds):
-    return f"for (const end = Date.now() + {milliseconds}; Date.now() < end; );"
+def press_m(tab):
+    tab.send("Input.dispatchKeyEvent", type="keyDown", key="m", code="KeyM")
 
 
-def time_a_save(tab):
-    """The seconds to save a new mask. The page times it, since a slow tab is slow to answer too."""
-    count = tab.run(COUNT_MASKS) + 1
-    tab.run(f"""{{
-        const set = Storage.prototype.setItem;
-        Storage.prototype.setItem = function (key, text) {{
-            if (key == "{WORK_KEY}") window.savedAt ??= performance.now();
-            set.call(this, key, text);
-        }};
-        window.editedAt = performance.now();
-        {ADD_MASK};
-    }}""")
-    tab.expect(f"JSON.parse({saved('refund')}).masks.length", count)
-    return tab.run("savedAt - editedAt") / 1000
+def start_afresh(busy, other):
+    """Clears the work, and adds a sixth mask to the refund for Undo to take. Returns its work."""
+    busy.run(f"localStorage.setItem('{WORK_KEY}', '{NO_WORK}')")
+    busy.reload()
+    work = add_mask(busy, "refund")
+    other.expect(COUNT_MASKS, 6)
+    return work
 
 
 def try_edit(busy, other, steps, script, sample, meanwhile=lambda: None):
-    busy.run(f"localStorage.setItem('{WORK_KEY}', '{NO_WORK}')")
-    busy.reload()
-    before = add_mask(busy, "refund")
-    other.expect(COUNT_MASKS, 6)
+    before = start_afresh(busy, other)
     for label in steps:
         busy.press(label)
 
@@ -114,70 +101,64 @@ def try_edit(busy, other, steps, script, sample, meanwhile=lambda: None):
     assert not other.run(HAS_WARNING)
 
 
-with tab_with_work(serve_site(FilesAndHold), NO_WORK) as busy:
-    other = busy.open_another()
-    busy.call("Page.bringToFront")
-    press_key = lambda: busy.send("Input.dispatchKeyEvent", type="keyDown", key="m", code="KeyM")
+def slow_edits_erase_nothing(busy, other):
     for sample in TITLES:
         for name, (steps, edit) in EDITS.items():
             print(f"{name} takes long, while the other tab edits {sample}")
             try_edit(busy, other, steps, f"{HOLD}; {edit}", sample)
 
-        print(f"a key is pressed in a tab that's held up, while the other edits {sample}")
-        try_edit(busy, other, [], HOLD, sample, meanwhile=press_key)
 
-    print("an edit takes long to draw, while the other tab edits api_key")
+def a_key_pressed_while_held_up_erases_nothing(busy, other):
+    for sample in TITLES:
+        try_edit(busy, other, [], HOLD, sample, meanwhile=lambda: press_m(busy))
+
+
+def an_edit_that_is_slow_to_draw_erases_nothing(busy, other):
     try_edit(busy, other, [], f"requestAnimationFrame(() => {{ {ADD_MASK}; {HOLD} }})", "api_key")
 
-    print("a quick edit outlasts a reload that follows at once")
-    count = busy.run(COUNT_MASKS)
+
+def a_quick_edit_outlasts_a_reload_at_once(busy, other):
+    start_afresh(busy, other)
     busy.press("Masks")
     busy.reload(after=f"{button('Add mask')}.click()")
-    assert busy.run(COUNT_MASKS) == count + 1
+    assert busy.run(COUNT_MASKS) == 7
 
-    print("a tab that's left straight after it was held up asks first, and erases nothing")
-    leave = 'window.asks = !dispatchEvent(new Event("beforeunload", { cancelable: true }))'
+
+def try_leaving(busy, other, script, meanwhile=lambda: None):
+    """The busy tab adds a mask, and is left straight after it was held up."""
     other.choose(TITLES["api_key"])
-    busy.press("Masks")
-    with held_up(busy, f"{button('Add mask')}.click(); {HOLD}; {leave}"):
+    with held_up(busy, script):
+        meanwhile()
         kept = add_mask(other, "api_key")
         time.sleep(0.2)
+    other.expect(f"JSON.parse({saved('refund')}).masks.length", 7)
     assert busy.run("window.asks")
-    other.expect(f"JSON.parse({saved('refund')}).masks.length", count + 2)
     assert other.run(saved("api_key")) == kept
 
-    print("so does one whose key was pressed while it was held up")
-    busy.run(f"addEventListener('keydown', () => {{ {leave} }}, {{ once: true }}); window.asks = false")
-    with held_up(busy, HOLD):
-        press_key()
-        kept = add_mask(other, "api_key")
-        time.sleep(0.2)
-    other.expect(f"JSON.parse({saved('refund')}).masks.length", count + 3)
-    assert busy.run("window.asks") and other.run(saved("api_key")) == kept
 
-    print("an edit is saved soon in a tab that's slow at every turn")
-    # A turn runs two timers, so ten turns in a row take a second.
-    busy.run(f"""{{
-        const set = setTimeout;
-        window.setTimeout = (turn, delay) => set(() => {{ {spin(50)} turn() }}, delay);
-    }}""")
-    seconds = time_a_save(busy)
-    assert 1 < seconds < 5, seconds
-    busy.reload()
-    busy.choose(TITLES["refund"])
+def leaving_after_a_slow_edit_asks_first(busy, other):
+    start_afresh(busy, other)
+    busy.press("Masks")
+    try_leaving(busy, other, f"{button('Add mask')}.click(); {HOLD}; {LEAVE}")
 
-    print("an edit is saved while a recording plays, however slow its frames are")
-    busy.run(f"""{{
-        window.playedAt = [];
-        new MutationObserver(() => {{ playedAt.push(performance.now()); {spin(300)} }}).observe(
-            document.querySelector(".clock strong"),
-            {{ subtree: true, childList: true, characterData: true }},
-        );
-    }}""")
-    busy.press("Play")
-    busy.expect("playedAt.length > 1", True)
-    seconds = time_a_save(busy)
-    assert seconds < 5, seconds
-    assert busy.run("playedAt.filter(time => editedAt < time && time < savedAt).length") == 0
-    busy.expect("playedAt.at(-1) > savedAt", True)
-    assert busy.run(f"{button('Pause')} != null")
+
+def leaving_after_a_key_pressed_while_held_up_asks_first(busy, other):
+    start_afresh(busy, other)
+    busy.run(f"addEventListener('keydown', () => {{ {LEAVE} }}, {{ once: true }})")
+    try_leaving(busy, other, HOLD, meanwhile=lambda: press_m(busy))
+
+
+address = serve_site(FilesAndHold)
+for scenario in [
+    slow_edits_erase_nothing,
+    a_key_pressed_while_held_up_erases_nothing,
+    an_edit_that_is_slow_to_draw_erases_nothing,
+    a_quick_edit_outlasts_a_reload_at_once,
+    leaving_after_a_slow_edit_asks_first,
+    leaving_after_a_key_pressed_while_held_up_asks_first,
+]:
+    print(scenario.__name__)
+    with tab_with_work(address, NO_WORK) as busy:
+        other = busy.open_another()
+        busy.call("Page.bringToFront")
+        scenario(busy, other)

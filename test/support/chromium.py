@@ -17,6 +17,7 @@ CALL_IDS = itertools.count(1)
 
 WORK_KEY = "stet-account/:unsent/work"
 EARLIER_WORK_KEY = "work"
+NO_WORK = '{"edited":[]}'
 VERDICT = """document.querySelector(".verdict p")?.textContent"""
 COUNT_MASKS = """document.querySelectorAll("[aria-label^='Lane of']").length"""
 COUNT_LEAKS = """document.querySelectorAll(".leaks > li").length"""
@@ -48,6 +49,12 @@ def entering(label, value):
         field.value = {json.dumps(value)};
         for (const name of ["input", "change"]) field.dispatchEvent(new Event(name, {{ bubbles: true }}));
     }}"""
+
+
+def saved(sample):
+    """A script that gives a recording's saved work, as text."""
+    entries = f"JSON.parse(localStorage.getItem('{WORK_KEY}'))?.edited"
+    return f"JSON.stringify(new Map({entries}).get('{sample}') ?? null)"
 
 
 class Browser:
