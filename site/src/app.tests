@@ -1,7 +1,23 @@
 import test_tabs { css, open_tab, wait }
-import ./page { drawn_box }
+import ./page { drawn_box, verdict }
 
 with test_tabs
+
+test "README.md's example runs as it's shown" {
+  tab = open_tab("/")
+  expect tab.texts(css(".chooser")) == ["Refunding an order"] and tab.is_visible("5 leaks")
+  tab.click("Card, frame 240")
+  tab.click("Accept: Stretch Card mask 2")
+  expect verdict(tab).starts_with("4 leaks")
+  tab.click("Fix all")
+  expect tab.is_visible("Closed 4 leaks.") and tab.is_visible("Every private field is safe")
+
+  for step in ["Export", "CSV", "Download"] { tab.click(step) }
+  file = tab.downloads()[0]
+  expect file.name == "masks.csv"
+  expect file.text().lines()[0] == "mask,first_frame,last_frame,x,y,width,height"
+  expect file.text().lines().has(`"Card mask 2",240,299,155,311,193,34`)
+}
 
 test "the stage marks just the pixels that show" {
   tab = open_tab("/")
